@@ -1,0 +1,69 @@
+// What the weaver asks for.
+//
+// She weaves each *pattern* as one long band, and cuts a *piece* from it for each *strip* of the
+// cloth that has that pattern. A piece's *start* is how far into the pattern's repeat it begins.
+import ./lengths { Allowance, Length, Offset }
+
+pub data Leeway { shortest: Length, longest: Length }
+
+// A block is adjustable if it has leeway. `line` is where the design file gives it.
+pub data Block { name: Text, length: Length, leeway: Leeway? = none, line: Int = 0 }
+
+pub data Pattern { name: Text, blocks: List<Block> } where blocks.size > 0
+
+pub type Point = start | middle | end
+
+// A point of each block with this name, on one strip. Strips are counted from 0.
+pub data Place { strip: Size, block: Text, point: Point = :start }
+
+// Every `leader` on the cloth has a `partner` that's `offset` further down the next strip.
+pub data Alignment { leader: Place, partner: Place, offset: Offset = 0, line: Int = 0 }
+  where leader.strip == partner.strip + 1 or partner.strip == leader.strip + 1
+
+pub data Design {
+  unit: Text,
+  length: Length,  // of the finished cloth
+  hem: Allowance,  // at each end of each piece
+  patterns: List<Pattern>,
+  strips: List<Size>,  // each strip's pattern, from left to right
+  alignments: List<Alignment>,
+}
+
+pub fn Pattern.repeat(self) -> Int {
+  claim result == @blocks.sum(block => block.length)
+  claim result > 0
+
+  @blocks.sum(block => block.length)
+}
+
+// How far into the repeat a block begins.
+pub fn Pattern.begins(self, index: Size) -> Int {
+  require index < @blocks.size
+  claim result == @blocks[..index].sum(block => block.length)
+
+  @blocks[..index].sum(block => block.length)
+}
+
+// How far into a block this point is.
+pub fn Point.depth(self, length: Length) -> Allowance {
+  match self {
+    :start => 0
+    :middle => length / 2
+    :end => length
+  }
+}
+
+// Seam n joins strips n and n + 1.
+pub fn Alignment.seam(self) -> Size { min(@leader.strip, @partner.strip) }
+
+pub fn Design.pattern_of(self, strip: Size) -> read Pattern { @patterns[@strips[strip]] }
+
+// A piece as it's cut, with both its hems.
+pub fn Design.cut_length(self) -> Int { @length + 2 * @hem }
+
+test "blocks follow one another in the order given" {
+  blocks: List<Block> = [Block { name: "a", length: 4 }, Block { name: "b", length: 6 }]
+  pattern = Pattern { name: "gold", blocks }
+  expect pattern.begins(0) == 0 and pattern.begins(1) == 4 and pattern.repeat() == 10
+  expect Point.all.map(point => Int(point.depth(6))) == [0, 3, 6]
+}
