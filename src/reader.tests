@@ -1,0 +1,79 @@
+const sample = """
+  unit in
+  length 72  # finished
+  hem 0.5
+  pattern gold
+    block Babadua 4
+    block nkyɛmfrɛ 6.25 adjustable 6 to 7
+    block babadua 3
+  pattern green
+    block adwen 10
+  strips gold green
+  strips gold gold
+  """
+
+// The leader and partner of each alignment, counted from 1.
+fn pairs(statement: Str) -> List<(Int, Int)> {
+  read_design("{sample}\n{statement}").alignments
+    .map(alignment => (alignment.leader.strip + 1, alignment.partner.strip + 1))
+}
+
+fn refusal(text: Str) -> Text {
+  _ = read_design(text) catch mistake { return "{mistake.line else 0}: {mistake.message}" }
+  "accepted"
+}
+
+test "reads every kind of statement" {
+  design = read_design("\u{FEFF}Align 1 NKYƐMFRƐ middle with 2 adwen end offset -1\r\n{sample}")
+  expect design.unit == "in" and design.length == 7_200_000 and design.hem == 50_000
+  expect design.strips == [0, 1, 0, 0]
+  leeway = Leeway { shortest: 600_000, longest: 700_000 }
+  expect design.patterns[0].blocks == [
+    Block { name: "Babadua", length: 400_000, line: 6 },
+    Block { name: "nkyɛmfrɛ", length: 625_000, leeway, line: 7 },
+    Block { name: "Babadua", length: 300_000, line: 8 },
+  ]
+  expect design.alignments == [
+    Alignment {
+      leader: Place { strip: 0, block: "nkyɛmfrɛ", point: :middle },
+      partner: Place { strip: 1, block: "adwen", point: :end },
+      offset: -100_000,
+      line: 1,
+    },
+  ]
+}
+
+test "a pattern's name stands for each of its strips" {
+  expect pairs("align green adwen with gold babadua") == [(2, 1), (2, 3)]
+  expect pairs("align gold babadua with 2 adwen") == [(1, 2), (3, 2)]
+  expect pairs("align gold babadua with gold nkyɛmfrɛ") == [(3, 4)]
+  expect pairs("align 4 babadua with 3 babadua") == [(4, 3)]
+}
+
+test "a mistake is reported with its line" {
+  (statement, message) = each(
+    ("length 3", "'length' is given twice"),
+    ("block a", "expected a number"),
+    ("block a 0", "a length has to be more than 0"),
+    ("block a 3cm", "'3cm' isn't a number up to 1000000 with at most 4 decimal places"),
+    ("block a 3 cm", "didn't expect 'cm'"),
+    ("block a 3 adjustable", "give a range, as in 'adjustable 8 to 12'"),
+    ("block a 3 adjustable 4 to 5", "the range has to go from shortest to longest"),
+    ("block \u{1B}[0m 3", "this line has a control character"),
+    ("pattern Gold", "there's already a pattern 'Gold'"),
+    ("pattern 7", "a pattern can't be named by a number"),
+    ("pattern red", "pattern 'red' has no blocks"),
+    ("strips red", "there's no pattern 'red'"),
+    ("align 1 babadua 2 adwen", "expected 'with'"),
+    ("align 1 babadua with 3 babadua", "1 isn't beside 3"),
+    ("align 4 babadua with 5 babadua", "there's no strip 5"),
+    ("align 1 adwen with 2 adwen", "pattern 'gold' has no block 'adwen'"),
+    ("sew", "expected unit, length, hem,"),
+  )
+  expect refusal("{sample}\n{statement}").starts_with("12: {message}")
+}
+
+expect refusal("") == "0: there's no 'length' line"
+expect refusal("length 9") == "0: there's no 'strips' line"
+expect refusal("hem -1") == "1: a hem can't be negative"
+expect refusal("block a 1") == "1: a block has to follow a 'pattern' line"
