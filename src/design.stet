@@ -30,7 +30,6 @@ pub data Design {
 }
 
 pub fn Pattern.repeat(self) -> Int {
-  claim result == @blocks.sum(block => block.length)
   claim result > 0
 
   @blocks.sum(block => block.length)
@@ -39,7 +38,6 @@ pub fn Pattern.repeat(self) -> Int {
 // How far into the repeat a block begins.
 pub fn Pattern.begins(self, index: Size) -> Int {
   require index < @blocks.size
-  claim result == @blocks[..index].sum(block => block.length)
 
   @blocks[..index].sum(block => block.length)
 }

@@ -1,0 +1,41 @@
+import random
+import ./model
+import ./reader
+
+fn is_met_from_the_top(length: Str, green_plain: Int) -> Bool {
+  design = reader.read_design("""
+    length {length}
+    pattern gold
+      block motif 10
+      block plain 30
+    pattern green
+      block motif 10
+      block plain {green_plain}
+    strips gold green
+    align 1 motif with 2 motif
+    """)
+  is_met(design.alignments[0], sewn(design, 0, 0), sewn(design, 1, 0))
+}
+
+test "the partner may come more often than the leader, but not less" {
+  expect is_met_from_the_top("200", green_plain: each(10, 30))
+  expect not is_met_from_the_top("200", green_plain: 70)
+}
+
+test "a drift counts as soon as any of the drifted block shows" {
+  expect is_met_from_the_top("40", green_plain: 31)
+  expect not is_met_from_the_top("40.0001", green_plain: 31)
+}
+
+test "agrees with the model" (seed: u64) {
+  var rng = random.new(seed)
+  for _ in 0..20 {
+    design = model.small_design(edit rng)
+    marks = design.strips.map(_ => rng.below(50))
+    for alignment in design.alignments {
+      leading = sewn(design, alignment.leader.strip, marks[alignment.leader.strip])
+      following = sewn(design, alignment.partner.strip, marks[alignment.partner.strip])
+      expect is_met(alignment, leading, following) == model.lines_up(design, alignment, marks)
+    }
+  }
+}

@@ -1,0 +1,81 @@
+// A slow, obvious model of the cloth, for tests. It lays out blocks one by one and tries every
+// start, and calls none of the program's functions. Its designs are only a few ticks long.
+import random
+import ./design { Alignment, Block, Design, Leeway, Pattern, Place, Point }
+
+// Lengths are even, as the reader's are.
+pub fn small_design(edit rng: random.Rng) -> Design {
+  var patterns = List<Pattern>(), line = 0
+  for number in 0..rng.between(1, 2) {
+    var blocks = List<Block>()
+    for _ in 0..rng.between(1, 3) {
+      line += 1
+      name = if rng.chance(0.5) { "a" } else { "b" }
+      leeway: Leeway? = if rng.chance(0.4) { Leeway { shortest: 2, longest: 6 } } else { none }
+      blocks.push(Block { name, length: 2 * rng.between(1, 3), leeway, line })
+    }
+
+    patterns.push(Pattern { name: "p{number}", blocks })
+  }
+
+  var strips = List<Size>(), alignments = List<Alignment>()
+  for _ in 0..rng.between(1, 4) { strips.push(rng.below(patterns.size)) }
+  for right in 1..strips.size {
+    for _ in 0..[0, 1, 1, 1, 2][rng.below(5)] {
+      line += 1
+      var leader = some_place(edit rng, patterns[strips[right - 1]], right - 1)
+      var partner = some_place(edit rng, patterns[strips[right]], right)
+      if rng.chance(0.5) { swap(edit leader, edit partner) }
+      offset = if rng.chance(0.3) { rng.between(-20, 20) } else { 0 }
+      alignments.push(Alignment { leader, partner, offset, line })
+    }
+  }
+
+  length = rng.between(1, 30)
+  Design { unit: "cm", length, hem: rng.below(4), patterns, strips, alignments }
+}
+
+fn some_place(edit rng: random.Rng, pattern: Pattern, strip: Size) -> Place {
+  block = pattern.blocks[rng.below(pattern.blocks.size)].name
+  Place { strip, block, point: Point.all[rng.below(3)] }
+}
+
+pub fn repeat_of(design: Design, strip: Size) -> Int {
+  design.patterns[design.strips[strip]].blocks.sum(block => block.length)
+}
+
+// A block as it lies, measured from the top of the finished cloth.
+pub data Laid { name: Text, from: Int, to: Int }
+
+// The strip's blocks, from well above the cloth to well below it.
+pub fn laid_blocks(design: Design, strip: Size, mark: Int) -> List<Laid> {
+  var laid = List<Laid>(), at = -mark - design.hem
+  while at > -40 { at -= repeat_of(design, strip) }
+  while at < design.length + 40 {
+    for block in design.patterns[design.strips[strip]].blocks {
+      laid.push(Laid { name: block.name, from: at, to: at + block.length })
+      at += block.length
+    }
+  }
+
+  laid
+}
+
+fn Laid.level(self, point: Point) -> Int {
+  match point {
+    :start => @from
+    :middle => (@from + @to) / 2
+    :end => @to
+  }
+}
+
+pub fn lines_up(design: Design, alignment: Alignment, marks: [Int]) -> Bool {
+  Alignment { leader, partner, offset, .. } = alignment
+  showing = laid_blocks(design, leader.strip, marks[leader.strip])
+    .filter(laid => laid.name == leader.block and laid.to > 0 and laid.from < design.length)
+  levels = laid_blocks(design, partner.strip, marks[partner.strip])
+    .filter(laid => laid.name == partner.block)
+    .map(laid => laid.level(partner.point))
+  showing.any(laid => 0 <= laid.level(:middle) <= design.length)
+    and showing.all(laid => levels.has(laid.level(leader.point) + offset))
+}
