@@ -79,3 +79,22 @@ pub fn lines_up(design: Design, alignment: Alignment, marks: [Int]) -> Bool {
   showing.any(laid => 0 <= laid.level(:middle) <= design.length)
     and showing.all(laid => levels.has(laid.level(leader.point) + offset))
 }
+
+// Every list of starts, one for each strip, at which all the alignments hold.
+pub fn all_layouts(design: Design) -> List<List<Int>> {
+  var layouts: List<List<Int>> = [[]]
+  for strip in 0..design.strips.size {
+    due = design.alignments.filter(each => max(each.leader.strip, each.partner.strip) == strip)
+    var longer = List<List<Int>>()
+    for layout in layouts {
+      for start in 0..repeat_of(design, strip) {
+        starts = layout + [start]
+        if due.all(alignment => lines_up(design, alignment, starts)) { longer.push(starts) }
+      }
+    }
+
+    layouts = longer
+  }
+
+  layouts
+}

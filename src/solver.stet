@@ -1,0 +1,149 @@
+// Finds every way to start the pieces so that all the alignments hold.
+//
+// For a leader at `a` along its band to meet a partner at `b` along its own,
+//
+//     partner's start - leader's start  =  b - a - offset   (mod the partner's repeat)
+//
+// so only a few *shifts* between two neighbors are worth trying. Under each, a leader block either
+// meets a partner or has to stay off the cloth, which leaves spans of starts. Alignments only tie
+// neighbors, so one pass from right to left narrows these to the starts that suit the whole cloth.
+import ./design { Alignment, Design, Place }
+import ./spans { Span }
+
+// The strip on a seam's left may have any of these starts, if the one on its right starts `shift`
+// later. Each such choice can be carried on to the right edge of the cloth.
+pub data Link { shift: Int, starts: List<Span> }
+
+pub type Seam = free | tied(List<Link>)
+
+// The pass could go no further than this seam, and `unmet` alignments were left.
+pub data Impasse { seam: Size, unmet: Int }
+
+pub type Solution = solved(List<Seam>) | stuck(Impasse)
+
+pub fn solve(design: Design) -> Solution {
+  by_seam = design.alignments.group_by(alignment => alignment.seam())
+  var seams = List<Seam>(), unmet: Int = design.alignments.size
+  var right_starts: List<Span> = [every_start(design, design.strips.size - 1)]
+  for seam in reverse 0..design.strips.size - 1 {
+    alignments = by_seam.get(seam) else {
+      seams.push(:free)
+      right_starts = [every_start(design, seam)]
+      continue
+    }
+
+    left_starts = every_start(design, seam)
+    var links = shifts(design, alignments[0]).map(shift => Link {
+      shift,
+      starts: spans.intersection([left_starts], right_starts.map(span => span.shifted(-shift))),
+    })
+
+    for alignment in alignments {
+      narrow(edit links, design, alignment)
+      if links.is_empty() { return :stuck(Impasse { seam, unmet }) }
+      unmet -= 1
+    }
+
+    right_starts = spans.merged(links.flat_map(link => link.starts))
+    seams.push(:tied(links))
+  }
+
+  :solved(seams.reversed())
+}
+
+pub fn every_start(design: Design, strip: Size) -> Span {
+  Span { from: 0, to: design.pattern_of(strip).repeat() }
+}
+
+// The blocks that a place names, within one repeat.
+type Marked { repeat: Int, blocks: List<MarkedBlock> }
+type MarkedBlock { begins: Int, length: Int, point: Int }
+
+fn marked(design: Design, place: Place) -> Marked {
+  var blocks = List<MarkedBlock>(), begins = 0
+  for block in design.pattern_of(place.strip).blocks {
+    if block.name == place.block {
+      point = begins + place.point.depth(block.length)
+      blocks.push(MarkedBlock { begins, length: block.length, point })
+    }
+
+    begins += block.length
+  }
+
+  Marked { repeat: begins, blocks }
+}
+
+fn leads_from_left(alignment: Alignment) -> Bool { alignment.leader.strip == alignment.seam() }
+
+// Solves the remainder equation for each partner, and each leader that could be the first on the
+// cloth. Both starts are kept within their first repeat.
+fn shifts(design: Design, alignment: Alignment) -> List<Int> {
+  (leaders, partners) = (marked(design, alignment.leader), marked(design, alignment.partner))
+  var found = Set<Int>()
+  for point in leaders.first_points(design.hem) {
+    for partner in partners.blocks {
+      var lead = (partner.point - point - alignment.offset).floor_mod(partners.repeat)
+      while lead > -leaders.repeat {
+        found.add(if leads_from_left(alignment) { lead } else { -lead })
+        lead -= partners.repeat
+      }
+    }
+  }
+
+  found.keys()
+}
+
+// The point of each block, the first two times that its middle is past the hem. A piece may start
+// too late to show the first of them.
+fn Marked.first_points(self, hem: Int) -> List<Int> {
+  var points = List<Int>()
+  for block in @blocks {
+    turn = (hem - block.begins - block.length / 2).ceil_div(@repeat)
+    points.extend([turn * @repeat + block.point, (turn + 1) * @repeat + block.point])
+  }
+
+  points
+}
+
+// Keeps just the starts at which this alignment holds.
+fn narrow(edit links: List<Link>, design: Design, alignment: Alignment) {
+  (leaders, partners) = (marked(design, alignment.leader), marked(design, alignment.partner))
+  remainders = Set.of(partners.blocks.map(partner => partner.point % partners.repeat))
+  for edit link in links {
+    // How far the partner's start and the left strip's start are past the leader's.
+    (to_partner, to_left) = if leads_from_left(alignment) {
+      (link.shift, 0)
+    } else {
+      (-link.shift, -link.shift)
+    }
+
+    starts = leader_starts(design, leaders, point => {
+      remainders.has((point + alignment.offset + to_partner).floor_mod(partners.repeat))
+    })
+
+    link.starts = spans.intersection(link.starts, starts.map(span => span.shifted(to_left)))
+  }
+
+  links.retain(link => not link.starts.is_empty())
+}
+
+// The starts that put the middle of some leader on the cloth, and no part of any that's unmet.
+fn leader_starts(design: Design, leaders: Marked, is_met: fn(Int) -> Bool) -> List<Span> {
+  var unspoiled: List<Span> = [Span { from: 0, to: leaders.repeat }], seen = List<Span>()
+  for turn in design.hem / leaders.repeat..(design.hem + design.length) / leaders.repeat + 2 {
+    for block in leaders.blocks {
+      // With this start, the block begins at the very top of the cloth.
+      at_top = turn * leaders.repeat + block.begins - design.hem
+      if is_met(turn * leaders.repeat + block.point) {
+        middle_at_top = at_top + block.length / 2
+        seen.push(Span { from: middle_at_top - design.length, to: middle_at_top + 1 })
+      } else {
+        showing = Span { from: at_top - design.length + 1, to: at_top + block.length }
+        unspoiled = spans.without(unspoiled, showing)
+        if unspoiled.is_empty() { return [] }
+      }
+    }
+  }
+
+  spans.intersection(unspoiled, spans.merged(seen))
+}

@@ -1,0 +1,41 @@
+import random
+import ./model
+
+// Follows the links from each start of the first strip.
+fn linked_layouts(design: Design) -> List<List<Int>> {
+  :solved(seams) = solve(design) else return []
+  var layouts: List<List<Int>> = [[]]
+  for strip in 0..design.strips.size {
+    layouts = layouts.flat_map(layout => {
+      starts = if strip > 0 and seams[strip - 1] is :tied(links) {
+        left = layout[strip - 1]
+        links
+          .filter(link => link.starts.any(span => span.from <= left < span.to))
+          .map(link => left + link.shift)
+      } else {
+        List.filled_by(model.repeat_of(design, strip), start => Int(start))
+      }
+
+      starts.map(start => layout + [start])
+    })
+  }
+
+  layouts
+}
+
+fn expect_agreement(edit rng: random.Rng) {
+  design = model.small_design(edit rng)
+  expected = model.all_layouts(design)
+  expect linked_layouts(design).sorted() == expected
+  expect (solve(design) is :stuck(_)) == expected.is_empty()
+}
+
+test "finds exactly the layouts that trying every start finds" (seed: u64) {
+  var rng = random.new(seed)
+  for _ in 0..5 { expect_agreement(edit rng) }
+}
+
+test "the first leader on the cloth may be in the second repeat" {
+  var rng = random.new(12659999177657749960)
+  expect_agreement(edit rng)
+}

@@ -1,0 +1,47 @@
+// Sets of whole numbers, as lists of spans that are in order and don't overlap.
+
+// From `from` up to, but not including, `to`.
+pub data Span { from: Int, to: Int } where from < to
+
+pub fn Span.shifted(self, by: Int) -> Span { Span { from: @from + by, to: @to + by } }
+
+// The numbers that are in any of these spans, which may overlap and come in any order.
+pub fn merged(spans: [Span]) -> List<Span> {
+  var joined = List<Span>()
+  for span in spans.sorted_by(each => each.from) {
+    if joined.last() is some(last) and span.from <= last.to {
+      joined[joined.size - 1] = Span { from: last.from, to: max(last.to, span.to) }
+    } else {
+      joined.push(span)
+    }
+  }
+
+  joined
+}
+
+pub fn intersection(first: [Span], second: [Span]) -> List<Span> {
+  var shared = List<Span>()
+  for a in first {
+    for b in second {
+      (from, to) = (max(a.from, b.from), min(a.to, b.to))
+      if from < to { shared.push(Span { from, to }) }
+    }
+  }
+
+  shared
+}
+
+pub fn without(spans: [Span], hole: Span) -> List<Span> {
+  var left = List<Span>()
+  for span in spans {
+    if span.from < hole.from {
+      left.push(Span { from: span.from, to: min(span.to, hole.from) })
+    }
+
+    if hole.to < span.to {
+      left.push(Span { from: max(span.from, hole.to), to: span.to })
+    }
+  }
+
+  left
+}
