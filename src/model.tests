@@ -98,3 +98,16 @@ pub fn all_layouts(design: Design) -> List<List<Int>> {
 
   layouts
 }
+
+// The shortest band that gives pieces with these starts, found by trying every order.
+pub fn shortest_band(starts: [Int], repeat: Int, cut_length: Int, woven: Int = 0) -> Int {
+  var ends = List<Int>()
+  for index, start in starts {
+    var at = woven, others = copy starts
+    _ = others.remove(index)
+    while at % repeat != start { at += 1 }
+    ends.push(shortest_band(others, repeat, cut_length, at + cut_length))
+  }
+
+  ends.min() else woven
+}
