@@ -111,3 +111,18 @@ pub fn shortest_band(starts: [Int], repeat: Int, cut_length: Int, woven: Int = 0
 
   ends.min() else woven
 }
+
+pub fn least_weaving(design: Design, layout: [Int]) -> Int {
+  var woven = 0
+  for index, pattern in design.patterns {
+    var starts = List<Int>()
+    for strip, start in layout {
+      if design.strips[strip] == index { starts.push(start) }
+    }
+
+    repeat = pattern.blocks.sum(block => block.length)
+    woven += shortest_band(starts, repeat, design.hem + design.length + design.hem)
+  }
+
+  woven
+}

@@ -44,11 +44,15 @@ pub fn solve(design: Design) -> Solution {
       unmet -= 1
     }
 
-    right_starts = spans.merged(links.flat_map(link => link.starts))
+    right_starts = linked_starts(links)
     seams.push(:tied(links))
   }
 
   :solved(seams.reversed())
+}
+
+pub fn linked_starts(links: [Link]) -> List<Span> {
+  spans.merged(links.flat_map(link => link.starts))
 }
 
 pub fn every_start(design: Design, strip: Size) -> Span {

@@ -1,0 +1,130 @@
+// Chooses, from the starts that the solver allows, those that need least weaving.
+//
+// This is a beam search from left to right. Strips that are tied by alignments form a *group*,
+// which can only slide as a whole. Sliding a cloth that's all one group just adds waste before the
+// first cuts, so each candidate keeps its last group as early as its links allow.
+import ./cutting { Piece }
+import ./design { Design }
+import ./ordering
+import ./solver { Seam }
+import ./spans { Span }
+
+// `is_least` says that no other starts need less weaving. If it's false, that isn't known.
+pub data Layout { starts: List<Int>, is_least: Bool }
+
+// Starts for the strips so far. Those from `group` on may slide later by any amount below `room`.
+type Candidate { starts: List<Int>, group: Size, room: Int }
+
+// Wider cloths keep fewer candidates, so that the search takes about the same time.
+pub fn beam_width(design: Design) -> Int { max(400_000 / design.strips.size.pow(2), 8) }
+
+pub fn choose(design: Design, seams: [Seam], width: Int) -> Layout {
+  var beam: List<Candidate> = [Candidate { starts: [], group: 0, room: 1 }]
+  var is_exhaustive = seams.all(seam => seam is :tied(_))
+  for _ in design.strips {
+    var seen = Set<Outlook>(), ranked = List<(Int, Candidate)>()
+    for candidate in beam {
+      for next in candidate.with_next_strip(design, seams) {
+        for slid in next.slides(design) {
+          if seen.add(slid.outlook(design)) { ranked.push((waste(design, slid.starts), slid)) }
+        }
+      }
+    }
+
+    if ranked.size > width { is_exhaustive = false }
+    ranked.sort_by_int(entry => entry.0)
+    beam = ranked.first_items(width).map(entry => entry.1)
+  }
+
+  starts = beam[0].starts
+  Layout { starts, is_least: is_exhaustive or waste(design, starts) == 0 }
+}
+
+// The pieces to cut from one pattern's band.
+pub fn pieces_of(design: Design, starts: [Int], pattern: Size) -> List<Piece> {
+  var pieces = List<Piece>()
+  for strip, start in starts {
+    if design.strips[strip] == pattern { pieces.push(Piece { strip, start }) }
+  }
+
+  pieces
+}
+
+fn waste(design: Design, starts: [Int]) -> Int {
+  var total = 0
+  for index, pattern in design.patterns {
+    pieces = pieces_of(design, starts, index)
+    total += ordering.least_waste(pieces, pattern.repeat(), design.cut_length())
+  }
+
+  total
+}
+
+fn Candidate.last_start(self) -> Int { @starts[@starts.size - 1] }
+
+// The starts that the last strip could slide to.
+fn Candidate.reach(self) -> Span { Span { from: @last_start(), to: @last_start() + @room } }
+
+fn Candidate.confined_to(self, reach: Span) -> Candidate {
+  var starts = @starts
+  for strip in @group..starts.size { starts[strip] += reach.from - @last_start() }
+  Candidate { starts, group: @group, room: reach.to - reach.from }
+}
+
+fn Candidate.with_next_strip(self, design: Design, seams: [Seam]) -> List<Candidate> {
+  strip = @starts.size
+  if strip > 0 and seams[strip - 1] is :tied(links) {
+    var longer = List<Candidate>()
+    for link in links {
+      for span in spans.intersection([@reach()], link.starts) {
+        var next = @confined_to(span)
+        next.starts.push(span.from + link.shift)
+        longer.push(next)
+      }
+    }
+
+    return longer
+  }
+
+  openings: List<Span> = if seams.get(strip) is some(:tied(links)) {
+    solver.linked_starts(links)
+  } else {
+    [solver.every_start(design, strip)]
+  }
+
+  openings.map(span => {
+    Candidate { starts: @starts + [span.from], group: strip, room: span.to - span.from }
+  })
+}
+
+// This candidate, and each slide of it that lets its last piece be cut straight after a piece of an
+// earlier group that nothing follows yet.
+fn Candidate.slides(self, design: Design) -> List<Candidate> {
+  pattern = design.strips[@starts.size - 1]
+  repeat = design.patterns[pattern].repeat()
+  var loose_ends = Map<Int, Int>()
+  for piece in pieces_of(design, @starts[..@group], pattern) {
+    loose_ends.get_or_insert((piece.start + design.cut_length()) % repeat, 0) += 1
+    loose_ends.get_or_insert(piece.start, 0) -= 1
+  }
+
+  reach = @reach()
+  var slid: List<Candidate> = [self]
+  for end, count in loose_ends {
+    if count > 0 and reach.from < end < reach.to {
+      slid.push(@confined_to(Span { from: end, to: reach.to }))
+    }
+  }
+
+  slid
+}
+
+// All of a candidate that can affect its waste, now or later. Which strip has which piece doesn't.
+type Outlook { pieces: List<(Size, Bool, Int)>, last_start: Int, room: Int }
+
+fn Candidate.outlook(self, design: Design) -> Outlook {
+  var pieces = List<(Size, Bool, Int)>()
+  for strip, start in @starts { pieces.push((design.strips[strip], strip >= @group, start)) }
+  pieces.sort()
+  Outlook { pieces, last_start: @last_start(), room: @room }
+}
