@@ -1,0 +1,81 @@
+// Turns a design into cutting marks. The solver and the searches only propose: their answer is
+// inspected, at the marks that the weaver will really cut, before it's returned.
+import ./cutting { Band, Totals }
+import ./design { Design }
+import ./inspection { sewn }
+import ./layout
+import ./ordering
+import ./solver
+
+pub data Plan {
+  bands: List<Band>,  // one for each pattern
+  marks: List<Int>,   // for each strip, where its piece begins along its band
+  is_least: Bool,     // whether it's known that no other plan needs less weaving
+}
+
+// Returns none if the alignments conflict.
+pub fn make(design: Design) -> Plan? {
+  claim if result is some(plan) {
+    every alignment in design.alignments {
+      inspection.holds(
+        alignment,
+        sewn(design, alignment.leader.strip, plan.marks[alignment.leader.strip]),
+        sewn(design, alignment.partner.strip, plan.marks[alignment.partner.strip]),
+      )
+    }
+  }
+
+  claim if result is some(plan) { plan.has_one_piece_per_strip(design) }
+  claim if result is some(plan) {
+    every band in plan.bands { band.is_accounted_for(design.length, design.hem) }
+  }
+
+  :solved(seams) = solver.solve(design) else return none
+  chosen = layout.choose(design, seams, layout.beam_width(design))
+  bands = mark_bands(design, chosen.starts)
+  cuts = bands.flat_map(band => band.cuts).sorted_by(cut => cut.strip)
+  plan = Plan { bands, marks: cuts.map(cut => cut.from), is_least: chosen.is_least }
+  if not plan.has_one_piece_per_strip(design) { panic("a strip doesn't have exactly one piece") }
+  for alignment in design.alignments {
+    leading = sewn(design, alignment.leader.strip, plan.marks[alignment.leader.strip])
+    following = sewn(design, alignment.partner.strip, plan.marks[alignment.partner.strip])
+    if not inspection.is_met(alignment, leading, following) { panic("the cuts break an alignment") }
+  }
+
+  plan
+}
+
+fn mark_bands(design: Design, starts: [Int]) -> List<Band> {
+  claim every band in result { band.is_accounted_for(design.length, design.hem) }
+
+  var bands = List<Band>()
+  for index, pattern in design.patterns {
+    pieces = layout.pieces_of(design, starts, index)
+    order = ordering.best_order(pieces, pattern.repeat(), design.cut_length())
+    bands.push(cutting.mark_band(order, pattern.repeat(), design.length, design.hem))
+  }
+
+  bands
+}
+
+// Each strip is cut once, from its own pattern's band and at its mark, and nothing else is cut.
+fn Plan.has_one_piece_per_strip(self, design: Design) -> Bool {
+  @marks.size == design.strips.size
+    and @bands.sum(band => band.cuts.size) == design.strips.size
+    and every strip in 0..design.strips.size {
+      @bands[design.strips[strip]].cuts.count(
+        cut => cut.strip == strip and cut.from == @marks[strip]
+      ) == 1
+    }
+}
+
+pub fn Plan.totals(self) -> Totals {
+  claim if @bands.all(band => band.totals.adds_up()) { result.adds_up() }
+
+  Totals {
+    pieces: @bands.sum(band => band.totals.pieces),
+    hems: @bands.sum(band => band.totals.hems),
+    waste: @bands.sum(band => band.totals.waste),
+    woven: @bands.sum(band => band.totals.woven),
+  }
+}

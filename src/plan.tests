@@ -1,0 +1,30 @@
+import random
+import ./model
+import ./reader
+
+test "there's a plan whenever one is possible, and its cuts line up" (seed: u64) {
+  var rng = random.new(seed)
+  design = model.small_design(edit rng)
+  plan = make(design) else {
+    expect model.all_layouts(design).is_empty()
+    return
+  }
+
+  expect design.alignments.all(alignment => model.lines_up(design, alignment, plan.marks))
+  starts =
+    List.filled_by(plan.marks.size, strip => plan.marks[strip] % model.repeat_of(design, strip))
+  expect plan.totals().woven == model.least_weaving(design, starts)
+}
+
+test "the inspection refuses a missing, extra, moved or wrongly patterned piece" {
+  design = reader.read_design("length 9\npattern p\nblock a 7\npattern q\nblock b 3\nstrips p q")
+  var plan = make(design) else panic("nothing was asked")
+  match each(0..4) {
+    0 => plan.bands[0].cuts.clear()
+    1 => plan.bands[0].cuts.push(plan.bands[1].cuts[0])
+    2 => plan.marks[0] += 1
+    else => plan.bands.swap(0, 1)
+  }
+
+  expect not plan.has_one_piece_per_strip(design)
+}
