@@ -59,6 +59,8 @@ pub fn Design.pattern_of(self, strip: Size) -> read Pattern { @patterns[@strips[
 // A piece as it's cut, with both its hems.
 pub fn Design.cut_length(self) -> Int { @length + 2 * @hem }
 
+pub fn Design.measure(self, ticks: Int) -> Text { "{lengths.shown(ticks)} {@unit}" }
+
 test "blocks follow one another in the order given" {
   blocks: List<Block> = [Block { name: "a", length: 4 }, Block { name: "b", length: 6 }]
   pattern = Pattern { name: "gold", blocks }

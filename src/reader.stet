@@ -6,6 +6,10 @@ import ./lengths { Allowance, Length, Offset }
 // `line` is none if the mistake is that something was left out.
 pub data Mistake { line: Int?, message: Text }
 
+pub fn Mistake.describe(self) -> Text {
+  if @line is some(line) { "line {line}: {@message}" } else { @message }
+}
+
 // One side of an `align` statement. `strips` is a strip's number or a pattern's name.
 type Side { strips: Text, block: Text, point: Point }
 type Request { leader: Side, partner: Side, offset: Offset, line: Int }
