@@ -4,6 +4,7 @@ import system
 import ./cutting_list
 import ./design { Design }
 import ./plan
+import ./preview
 import ./reader
 
 // Works out where to cut woven strips so that their blocks line up when they're sewn side by side.
@@ -38,7 +39,7 @@ fn read_design(file: cli.FileOrDash) -> Design {
 
 fn answer(design: Design) -> (Exit, Text) {
   made = plan.make(design) else return (:conflict, "The alignments can't all hold.\n")
-  (:planned, cutting_list.describe(design, made))
+  (:planned, "{cutting_list.describe(design, made)}\n{preview.draw(design, made.marks)}")
 }
 
 fn report_error(exit: Exit, message: Str) -> u8 {
