@@ -1,6 +1,7 @@
 import cli
 import io
 import system
+import ./conflicts
 import ./cutting_list
 import ./design { Design }
 import ./plan
@@ -38,7 +39,8 @@ fn read_design(file: cli.FileOrDash) -> Design {
 }
 
 fn answer(design: Design) -> (Exit, Text) {
-  made = plan.make(design) else return (:conflict, "The alignments can't all hold.\n")
+  made =
+    plan.make(design) else return (:conflict, conflicts.describe(design, conflicts.find(design)))
   (:planned, "{cutting_list.describe(design, made)}\n{preview.draw(design, made.marks)}")
 }
 

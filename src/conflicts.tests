@@ -1,0 +1,47 @@
+import random
+import ./model
+import ./reader
+
+fn is_possible(design: Design, alignments: [Alignment]) -> Bool {
+  not model.all_layouts(Design { ..design, alignments }).is_empty()
+}
+
+test "each conflict is real and blames nothing needlessly, and none is missed" (seed: u64) {
+  var rng = random.new(seed)
+  design = model.small_design(edit rng)
+  found = find(design)
+  for conflict in found {
+    expect not is_possible(design, conflict.alignments)
+    for dropped in conflict.alignments {
+      expect is_possible(design, conflict.alignments.filter(each => each != dropped))
+    }
+  }
+
+  blamed = found.flat_map(conflict => conflict.alignments)
+  expect is_possible(design, design.alignments.filter(each => not blamed.has(each)))
+}
+
+test "names the lines that conflict, once each" {
+  design = reader.read_design("""
+    length 200
+    pattern gold
+      block a 10
+      block b 20
+    pattern green
+      block a 31
+    strips gold gold green gold green
+    align 1 a with 2 b
+    align 1 b end with 2 a middle offset -2
+    align gold a with green a
+    """)
+  expect describe(design, find(design)).trim_end() == """
+    These alignments can't hold together:
+      line 8: the start of every a on strip 1 is level with the start of some b on strip 2
+      line 9: the end of every b on strip 1 is 2 cm below the middle of some a on strip 2
+
+    This alignment can't hold along the whole cloth:
+      line 10: the start of every a on strip 2 is level with the start of some a on strip 3
+      Pattern gold repeats every 30 cm, but green every 31 cm.
+      The same goes for strips 3-4, 4-5.
+    """
+}
