@@ -1,0 +1,41 @@
+// The only way in which the program alters a weaver's patterns.
+import ./design { Block, Design, Pattern }
+import ./lengths { Length }
+
+// A new length for one block.
+pub data Change { pattern: Size, block: Size, length: Length }
+
+pub fn Change.original(self, design: Design) -> read Block {
+  design.patterns[@pattern].blocks[@block]
+}
+
+pub fn may_become(block: Block, length: Int) -> Bool {
+  block.leeway is some(leeway) and leeway.shortest <= length <= leeway.longest
+}
+
+// The same motifs come in the same order, and a length differs only within the weaver's range.
+pub spec fn is_faithful(before: [Pattern], after: [Pattern]) -> Bool {
+  after.size == before.size and every p, pattern in before {
+    after[p].blocks.size == pattern.blocks.size and every b, was in pattern.blocks {
+      now = after[p].blocks[b]
+      now.name == was.name
+        and (now.length == was.length
+          or (was.leeway is some(range) and range.shortest <= now.length <= range.longest))
+    }
+  }
+}
+
+pub fn apply(design: Design, changes: [Change]) -> Design {
+  require every change in changes { may_become(change.original(design), change.length) }
+  claim is_faithful(design.patterns, result.patterns)
+  claim result == Design { ..design, patterns: result.patterns }
+
+  var patterns = design.patterns
+  for change in changes {
+    invariant is_faithful(design.patterns, patterns)
+
+    patterns[change.pattern].blocks[change.block].length = change.length
+  }
+
+  Design { ..design, patterns }
+}
