@@ -1,6 +1,6 @@
 // Finds which alignments conflict, and says why.
 import ./design { Alignment, Design, Place }
-import ./solver
+import ./solver { can_hold }
 
 // These can't all hold, but without any one of them the others can.
 pub data Conflict { alignments: List<Alignment> }
@@ -20,10 +20,6 @@ pub fn find(design: Design) -> List<Conflict> {
   }
 
   found
-}
-
-fn can_hold(design: Design, alignments: [Alignment]) -> Bool {
-  solver.solve(Design { ..design, alignments }) is :solved(_)
 }
 
 // Removes a conflict from alignments that can't all hold, by setting aside each that isn't to

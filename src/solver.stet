@@ -51,6 +51,11 @@ pub fn solve(design: Design) -> Solution {
   :solved(seams.reversed())
 }
 
+// Whether there'd be a way to cut if the design had just these alignments.
+pub fn can_hold(design: Design, alignments: [Alignment]) -> Bool {
+  solve(Design { ..design, alignments }) is :solved(_)
+}
+
 pub fn linked_starts(links: [Link]) -> List<Span> {
   spans.merged(links.flat_map(link => link.starts))
 }

@@ -1,0 +1,121 @@
+// Looks for new block lengths that settle every conflict.
+//
+// This is a best-first search. A *trial* that's still stuck is extended by changing one more block
+// that has a part in its impasse. Trials that get further across the cloth go first, so separate
+// conflicts are settled one after another, and not by trying all their combinations.
+import ./changes { Change }
+import ./design { Design }
+import ./lengths { Length }
+import ./solver { Impasse }
+
+pub type Remedy =
+  | settled(List<Change>)
+  | impossible  // every combination that could help was tried
+  | gave_up
+
+// The combinations grow exponentially with the adjustable blocks. This many take a few seconds.
+pub const max_trials = 200_000
+
+// Lengths are tried in steps of half a unit, or as finely as the weaver measured her blocks.
+pub fn step_for(design: Design) -> Length {
+  var step = lengths.ticks_per_unit / 2
+  for alignment in design.alignments { step = step.gcd(alignment.offset) }
+  for pattern in design.patterns {
+    for block in pattern.blocks {
+      step = step.gcd(block.length)
+      if block.leeway is some(leeway) { step = step.gcd(leeway.shortest).gcd(leeway.longest) }
+    }
+  }
+
+  step
+}
+
+type Trial { changes: List<Change>, impasse: Impasse, rank: (Int, Int, Int) }
+
+fn goes_first(a: Trial, b: Trial) -> Bool { a.rank < b.rank }
+
+// If changing one block is enough, this finds the smallest such change.
+pub fn settle(design: Design, step: Length, trial_limit: Int) -> Remedy {
+  :stuck(first_impasse) = solver.solve(design) else return :settled([])
+  if has_rigid_conflict(design) { return :impossible }
+
+  var tried = Set<List<Change>>(), queue = Heap<Trial>()
+  queue.push(Trial { changes: [], impasse: first_impasse, rank: (0, 0, 0) }, goes_first)
+  while queue.pop(goes_first) is some(trial) {
+    var blocks = suspects(design, trial), distance = 0
+    while not blocks.is_empty() {
+      distance += step
+      for change in changes_by(design, edit blocks, distance) {
+        combined = ((copy trial.changes) + [change]).sorted_by(each => (each.pattern, each.block))
+        if not tried.add(copy combined) { continue }
+        if tried.size > trial_limit { return :gave_up }
+        changed = changes.apply(design, combined)
+        :stuck(impasse) =
+          solver.solve(changed) else return :settled(without_needless(design, combined))
+
+        total = combined.sum(each => (each.length - each.original(design).length).abs())
+        rank = (impasse.unmet, Int(combined.size), total)
+        queue.push(Trial { changes: combined, impasse, rank }, goes_first)
+      }
+    }
+  }
+
+  :impossible
+}
+
+// Whether there's a conflict among just the patterns that have no adjustable block.
+fn has_rigid_conflict(design: Design) -> Bool {
+  alignments = design.alignments.filter(alignment => {
+    [alignment.leader.strip, alignment.partner.strip].all(
+      strip => design.pattern_of(strip).blocks.all(block => block.leeway is none)
+    )
+  })
+
+  not solver.can_hold(design, alignments)
+}
+
+// The adjustable blocks, not yet changed, of which one has to change to get past a trial's impasse.
+// Each is given with its present length.
+fn suspects(design: Design, trial: Trial) -> List<Change> {
+  seam = trial.impasse.seam
+  at_seam = design.alignments.filter(alignment => alignment.seam() == seam)
+  is_local = not solver.can_hold(changes.apply(design, trial.changes), at_seam)
+  involved = Set.of(if is_local { design.strips[seam..seam + 2] } else { design.strips[seam..] })
+  var found = List<Change>()
+  for pattern in involved {
+    for block, given in design.patterns[pattern].blocks {
+      is_changed = trial.changes.any(change => change.pattern == pattern and change.block == block)
+      if given.leeway is not none and not is_changed {
+        found.push(Change { pattern, block, length: given.length })
+      }
+    }
+  }
+
+  found
+}
+
+// The allowed ways to shorten or lengthen one block by this distance. Drops blocks that have none.
+fn changes_by(design: Design, edit blocks: List<Change>, distance: Int) -> List<Change> {
+  var allowed = List<Change>()
+  blocks.retain(block => {
+    within_range = [block.length - distance, block.length + distance].filter(
+      length => changes.may_become(block.original(design), length)
+    )
+    for length in within_range { allowed.push(Change { ..block, length }) }
+    not within_range.is_empty()
+  })
+
+  allowed
+}
+
+// A change that settled one conflict may have been made unnecessary by a later one.
+fn without_needless(design: Design, settling: [Change]) -> List<Change> {
+  for change in settling {
+    others = settling.filter(each => each != change)
+    if solver.solve(changes.apply(design, others)) is :solved(_) {
+      return without_needless(design, others)
+    }
+  }
+
+  copy settling
+}
