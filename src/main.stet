@@ -1,6 +1,7 @@
 import cli
 import io
 import system
+import ./advice
 import ./conflicts
 import ./cutting_list
 import ./design { Design }
@@ -39,8 +40,12 @@ fn read_design(file: cli.FileOrDash) -> Design {
 }
 
 fn answer(design: Design) -> (Exit, Text) {
-  made =
-    plan.make(design) else return (:conflict, conflicts.describe(design, conflicts.find(design)))
+  made = plan.make(design)
+    else return (
+      :conflict,
+      conflicts.describe(design, conflicts.find(design)) + advice.advise(design),
+    )
+
   (:planned, "{cutting_list.describe(design, made)}\n{preview.draw(design, made.marks)}")
 }
 

@@ -41,6 +41,36 @@ test "prints the cutting marks" with scenarios {
   })
 }
 
+test "a conflict exits with 1, and the change that's offered settles it" with scenarios {
+  drifting = """
+    length 180
+    pattern gold
+      block babadua 10
+      block adwen 30
+    pattern green
+      block babadua 10
+      block plain 32 adjustable 28 to 34
+    strips gold green
+    align 1 babadua with 2 plain
+    """
+  with_tool(() => {
+    stdout = """
+      This alignment can't hold along the whole cloth:
+        line 9: the start of every babadua on strip 1 is level with the start of some plain on strip 2
+        Pattern gold repeats every 40 cm, but green every 42 cm.
+
+      To make every alignment hold, change:
+        line 7: plain in pattern green, from 32 to 30 cm
+      You would then weave 370 cm. Edit the design and run it again for the cutting marks.
+
+      """
+    expect run_command("-", input: drifting) == CommandResult { exit_code: 1, stdout }
+    settled = run_command("-", input: drifting.replace("plain 32", "plain 30"))
+    expect settled.exit_code == 0 and settled.stdout.contains("= 370 cm woven")
+    expect settled.stdout.contains("\n    0 #A# =C=\n")
+  })
+}
+
 test "a design that can't be read exits with 2" with scenarios {
   with_tool(() => {
     expect run_command("x")

@@ -1,0 +1,36 @@
+// Words the search for a remedy for the weaver.
+import ./changes { Change }
+import ./design { Design }
+import ./lengths { shown }
+import ./plan
+import ./repair
+
+pub fn advise(design: Design, trial_limit: Int = repair.max_trials) -> Text {
+  if design.patterns.all(pattern => pattern.blocks.all(block => block.leeway is none)) {
+    return "No block is adjustable. To allow a change, write it as 'block plain 10 adjustable 8 to 12'.\n"
+  }
+
+  step = repair.step_for(design)
+  match repair.settle(design, step, trial_limit) {
+    :settled(found) => offer(design, found)
+    :impossible =>
+      "No change to the adjustable blocks, in steps of {design.measure(step)}, settles this.\n"
+        + "Widen their ranges, make another block adjustable, or drop an alignment.\n"
+    :gave_up =>
+      "No change was found in {trial_limit.with_commas()} tries, though there may be one.\n"
+        + "Narrow the ranges, or make fewer blocks adjustable, so that all can be tried.\n"
+  }
+}
+
+fn offer(design: Design, found: [Change]) -> Text {
+  changed_plan = plan.make(changes.apply(design, found)) else panic("the change settles nothing")
+  var text = "To make every alignment hold, change:\n"
+  for change in found {
+    block = change.original(design)
+    text.add("  line {block.line}: {block.name} in pattern {design.patterns[change.pattern].name}")
+    text.add(", from {shown(block.length)} to {design.measure(change.length)}\n")
+  }
+
+  woven = design.measure(changed_plan.totals().woven)
+  text + "You would then weave {woven}. Edit the design and run it again for the cutting marks.\n"
+}
