@@ -1,0 +1,55 @@
+// Solves linear equations in bounded whole numbers, preferring values near 0.
+
+// The unknowns, each times its weight, add up to `total`.
+pub data Equation { weights: List<Int>, total: Int }
+
+pub data Bounds { low: Int, high: Int } where low <= high
+
+// Returns none if there's no solution, or if `guesses` runs out before one is found.
+pub fn solve(equations: [Equation], take bounds: List<Bounds>, edit guesses: Int) -> List<Int>? {
+  narrow = try narrowed(equations, bounds)
+  open = narrow.find_where(each => each.low < each.high) else return narrow.map(each => each.low)
+  Bounds { low, high } = narrow[open]
+  for distance in max(0, max(low, -high))..=max(-low, high) {
+    for value in Set.of([-distance, distance]) {
+      if not (low <= value <= high) { continue }
+      if guesses <= 0 { return none }
+      guesses -= 1
+      var guessed = copy narrow
+      guessed[open] = Bounds { low: value, high: value }
+      if solve(equations, guessed, edit guesses) is some(values) { return values }
+    }
+  }
+
+  none
+}
+
+// Tightens the bounds until no one equation rules out any more. Returns none if nothing is left.
+fn narrowed(equations: [Equation], take bounds: List<Bounds>) -> List<Bounds>? {
+  loop {
+    before = copy bounds
+    for equation in equations { bounds = try equation.tightened(bounds) }
+    if bounds == before { return bounds }
+  }
+}
+
+fn Equation.tightened(self, take bounds: List<Bounds>) -> List<Bounds>? {
+  // How far the total is above the least that the terms can add up to, and below the most.
+  var rise = @total, fall = -@total
+  for index, weight in @weights {
+    rise -= min(weight * bounds[index].low, weight * bounds[index].high)
+    fall += max(weight * bounds[index].low, weight * bounds[index].high)
+  }
+
+  if rise < 0 or fall < 0 { return none }
+  for index, weight in @weights {
+    if weight == 0 { continue }
+    (up, down) = if weight > 0 { (rise, fall) } else { (fall, rise) }
+    low = max(bounds[index].low, bounds[index].high - down / weight.abs())
+    high = min(bounds[index].high, bounds[index].low + up / weight.abs())
+    if low > high { return none }
+    bounds[index] = Bounds { low, high }
+  }
+
+  bounds
+}

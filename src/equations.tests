@@ -1,0 +1,27 @@
+type Small = Int where -3 <= it <= 3
+
+test "finds a solution whenever there is one" (
+  rows: List<(Small, Small, Small, Small)>,
+  low: Small,
+) {
+  equations = rows.first_items(3).map(((a, b, c, total)) => Equation { weights: [a, b, c], total })
+  var solutions = List<List<Int>>()
+  for code in 0..64 {
+    (x, y, z) = (low + code / 16, low + code / 4 % 4, low + code % 4)
+    if rows.first_items(3).all(((a, b, c, total)) => a * x + b * y + c * z == total) {
+      solutions.push([x, y, z])
+    }
+  }
+
+  var guesses = 100
+  match solve(equations, List.filled(3, Bounds { low, high: low + 3 }), edit guesses) {
+    some(values) => expect solutions.has(values)
+    none => expect solutions.is_empty()
+  }
+}
+
+test "leaves an unknown at 0 if it can" {
+  var guesses = 10
+  bounds = List.filled(2, Bounds { low: -5, high: 5 })
+  expect solve([Equation { weights: [1, 1], total: 3 }], bounds, edit guesses) is some([0, 3])
+}
