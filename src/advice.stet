@@ -18,7 +18,7 @@ pub fn advise(design: Design, trial_limit: Int = repair.max_trials) -> Text {
         + "Widen their ranges, make another block adjustable, or drop an alignment.\n"
     :gave_up =>
       "No change was found in {trial_limit.with_commas()} tries, though there may be one.\n"
-        + "Narrow the ranges, or make fewer blocks adjustable, so that all can be tried.\n"
+        + "Try wider ranges on fewer blocks, or drop an alignment.\n"
   }
 }
 

@@ -54,6 +54,8 @@ pub fn Point.depth(self, length: Length) -> Allowance {
 // Seam n joins strips n and n + 1.
 pub fn Alignment.seam(self) -> Size { min(@leader.strip, @partner.strip) }
 
+pub fn Alignment.leads_from_left(self) -> Bool { @leader.strip < @partner.strip }
+
 pub fn Design.pattern_of(self, strip: Size) -> read Pattern { @patterns[@strips[strip]] }
 
 // A piece as it's cut, with both its hems.

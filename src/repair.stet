@@ -5,6 +5,7 @@
 // conflicts are settled one after another, and not by trying all their combinations.
 import ./changes { Change }
 import ./design { Design }
+import ./fitting
 import ./lengths { Length }
 import ./solver { Impasse }
 
@@ -13,7 +14,7 @@ pub type Remedy =
   | impossible  // every combination that could help was tried
   | gave_up
 
-// The combinations grow exponentially with the adjustable blocks. This many take a few seconds.
+// The combinations grow exponentially with the adjustable blocks. This many take about a second.
 pub const max_trials = 200_000
 
 // Lengths are tried in steps of half a unit, or as finely as the weaver measured her blocks.
@@ -36,9 +37,21 @@ fn goes_first(a: Trial, b: Trial) -> Bool { a.rank < b.rank }
 
 // If changing one block is enough, this finds the smallest such change.
 pub fn settle(design: Design, step: Length, trial_limit: Int) -> Remedy {
-  :stuck(first_impasse) = solver.solve(design) else return :settled([])
   if has_rigid_conflict(design) { return :impossible }
+  searched = search(design, step, trial_limit)
+  if searched is not :gave_up { return searched }
 
+  // The search changes few blocks, which is better advice, but it can't get as far as many.
+  proposed = fitting.propose(design, step, trial_limit) else return :gave_up
+  if settles(design, proposed) { :settled(without_needless(design, proposed)) } else { :gave_up }
+}
+
+fn settles(design: Design, proposed: [Change]) -> Bool {
+  solver.solve(changes.apply(design, proposed)) is :solved(_)
+}
+
+fn search(design: Design, step: Length, trial_limit: Int) -> Remedy {
+  :stuck(first_impasse) = solver.solve(design) else return :settled([])
   var tried = Set<List<Change>>(), queue = Heap<Trial>()
   queue.push(Trial { changes: [], impasse: first_impasse, rank: (0, 0, 0) }, goes_first)
   while queue.pop(goes_first) is some(trial) {
@@ -112,9 +125,7 @@ fn changes_by(design: Design, edit blocks: List<Change>, distance: Int) -> List<
 fn without_needless(design: Design, settling: [Change]) -> List<Change> {
   for change in settling {
     others = settling.filter(each => each != change)
-    if solver.solve(changes.apply(design, others)) is :solved(_) {
-      return without_needless(design, others)
-    }
+    if settles(design, others) { return without_needless(design, others) }
   }
 
   copy settling

@@ -82,8 +82,6 @@ fn marked(design: Design, place: Place) -> Marked {
   Marked { repeat: begins, blocks }
 }
 
-fn leads_from_left(alignment: Alignment) -> Bool { alignment.leader.strip == alignment.seam() }
-
 // Solves the remainder equation for each partner, and each leader that could be the first on the
 // cloth. Both starts are kept within their first repeat.
 fn shifts(design: Design, alignment: Alignment) -> List<Int> {
@@ -93,7 +91,7 @@ fn shifts(design: Design, alignment: Alignment) -> List<Int> {
     for partner in partners.blocks {
       var lead = (partner.point - point - alignment.offset).floor_mod(partners.repeat)
       while lead > -leaders.repeat {
-        found.add(if leads_from_left(alignment) { lead } else { -lead })
+        found.add(if alignment.leads_from_left() { lead } else { -lead })
         lead -= partners.repeat
       }
     }
@@ -120,7 +118,7 @@ fn narrow(edit links: List<Link>, design: Design, alignment: Alignment) {
   remainders = Set.of(partners.blocks.map(partner => partner.point % partners.repeat))
   for edit link in links {
     // How far the partner's start and the left strip's start are past the leader's.
-    (to_partner, to_left) = if leads_from_left(alignment) {
+    (to_partner, to_left) = if alignment.leads_from_left() {
       (link.shift, 0)
     } else {
       (-link.shift, -link.shift)
