@@ -1,5 +1,7 @@
 // These tests run the real main on a simulated machine.
+import random
 import server/scenarios { CommandResult, run_command, start_command }
+import ./model
 
 const checks = """
   length 100
@@ -88,4 +90,14 @@ test "a reader that goes away ends the tool with 141" with scenarios {
     process.close_output()
     expect process.wait_for_exit(1m) == 141
   })
+}
+
+test "every design gets an answer, and a conflict only if there's no way to cut" (seed: u64) {
+  var rng = random.new(seed)
+  design = model.small_design(edit rng)
+  is_impossible = model.all_layouts(design).is_empty()
+  expect (answer(design).0 == :conflict) == is_impossible
+
+  // With so few trials, the advice has to come from the equations.
+  if is_impossible { expect not advice.advise(design, trial_limit: 3).is_empty() }
 }

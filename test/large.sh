@@ -1,0 +1,24 @@
+#!/bin/sh
+# Plans a cloth of 1,000 strips, where a real one has about 24, and settles a conflict in it.
+set -eu
+
+design() {
+  printf 'length 360\nhem 2\npattern gold\n'
+  for motif in a b c d e f; do printf 'block babadua 8\nblock %s 11.5\n' "$motif"; done
+  printf 'pattern green\nblock babadua 8\nblock plain %s adjustable 5 to 20\n' "$1"
+  for _ in $(seq 500); do echo 'strips gold green'; done
+  echo 'align gold babadua middle with green plain middle'
+}
+
+design 11.5 | "$PROGRAM" - > out
+test "$(grep -c ' strip [0-9]' out)" = 1000
+
+# The printed rows of pieces and waste add up to the printed total.
+rows=$(awk '$4 == "strip" || $4 == "waste" { sum += $3 } END { printf "%.2f", sum }' out)
+total=$(awk '/^In all/ { printf "%.2f", $(NF - 2) }' out)
+test "$rows" = "$total"
+
+code=0
+design 12.25 | "$PROGRAM" - > out || code=$?
+test "$code" = 1
+grep -qF 'plain in pattern green, from 12.25 to 11.5 cm' out
