@@ -15,8 +15,12 @@ pub data Layout { starts: List<Int>, is_least: Bool }
 // Starts for the strips so far. Those from `group` on may slide later by any amount below `room`.
 type Candidate { starts: List<Int>, group: Size, room: Int }
 
-// Wider cloths keep fewer candidates, so that the search takes about the same time.
-pub fn beam_width(design: Design) -> Int { max(400_000 / design.strips.size.pow(2), 8) }
+// A cloth with more strips or more links keeps fewer candidates, so that it takes no longer.
+pub fn beam_width(seams: [Seam]) -> Int {
+  strips = seams.size + 1
+  choices = 1 + seams.sum(seam => if seam is :tied(links) { links.size } else { 0 })
+  max(min(400_000 / strips.pow(2), 20_000_000 / (strips * choices)), 8)
+}
 
 pub fn choose(design: Design, seams: [Seam], width: Int) -> Layout {
   var beam: List<Candidate> = [Candidate { starts: [], group: 0, room: 1 }]

@@ -9,7 +9,7 @@ test "the starts are allowed, and are the best whenever they're said to be" (see
     :solved(seams) = solver.solve(design) else continue
     allowed = model.all_layouts(design)
     least = allowed.map(starts => model.least_weaving(design, starts)).min()
-    for width in [1, beam_width(design)] {
+    for width in [1, beam_width(seams)] {
       layout = choose(design, seams, width)
       expect allowed.has(layout.starts)
       if layout.is_least { expect least == model.least_weaving(design, layout.starts) }

@@ -31,7 +31,7 @@ pub fn make(design: Design) -> Plan? {
   }
 
   :solved(seams) = solver.solve(design) else return none
-  chosen = layout.choose(design, seams, layout.beam_width(design))
+  chosen = layout.choose(design, seams, layout.beam_width(seams))
   bands = mark_bands(design, chosen.starts)
   cuts = bands.flat_map(band => band.cuts).sorted_by(cut => cut.strip)
   plan = Plan { bands, marks: cuts.map(cut => cut.from), is_least: chosen.is_least }

@@ -22,3 +22,15 @@ code=0
 design 12.25 | "$PROGRAM" - > out || code=$?
 test "$code" = 1
 grep -qF 'plain in pattern green, from 12.25 to 11.5 cm' out
+
+# Here each long block could meet any of 10,000 short ones.
+"$PROGRAM" - > out <<'END'
+length 300
+pattern long
+  block motif 100
+pattern short
+  block thread 0.01
+strips long short long short long short long short
+align long motif with short thread
+END
+grep -qF 'waste 0 = 2400 cm woven' out
