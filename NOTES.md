@@ -11,3 +11,15 @@
 4. My motifs are never reordered.
 5. A block's length changes only if I marked it adjustable, and only within the range that I gave.
 6. I'm told of a conflict only if there really is no way to cut, and a change that I'm offered really settles it.
+
+## Other rules
+- An alignment covers every A that shows on the finished cloth, even in part, but none that's wholly inside a hem. Near an end, the B that it meets may lie beyond the cut.
+- An alignment can't be met by leaving its block off the cloth: the middle of at least one A has to be on it.
+- The top of the cloth falls wherever saves weaving, which may be partway through a block.
+- Pieces are never turned upside down, since that would reverse the motifs.
+- If the starting points can be chosen in very many ways, or some neighbors have no alignment, not all choices are tried. The output then says that the weaving is the least found.
+- An adjustable block is changed only to settle a conflict, and never just to save weaving. A change is only offered, with no cutting marks until she makes it.
+- Each `block` line is adjusted separately, even if another has the same name.
+- New lengths are tried in steps of the largest length that divides 0.5 and every block length, range end and offset. So a range that ends in 12.1 gives steps of 0.1.
+- If changing one block is enough, the smallest such change is offered. Otherwise several blocks change, and each of those changes is needed, but they may not be the fewest.
+- After 200,000 combinations of lengths, the search makes one attempt to solve for them all at once. If that fails too, it says that there may still be a change.
