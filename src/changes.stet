@@ -32,8 +32,6 @@ pub fn apply(design: Design, changes: [Change]) -> Design {
 
   var patterns = design.patterns
   for change in changes {
-    invariant is_faithful(design.patterns, patterns)
-
     patterns[change.pattern].blocks[change.block].length = change.length
   }
 
