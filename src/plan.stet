@@ -71,6 +71,7 @@ fn Plan.has_one_piece_per_strip(self, design: Design) -> Bool {
 
 pub fn Plan.totals(self) -> Totals {
   claim if @bands.all(band => band.totals.adds_up()) { result.adds_up() }
+  claim result.woven == @bands.sum(band => band.totals.woven)
 
   Totals {
     pieces: @bands.sum(band => band.totals.pieces),
