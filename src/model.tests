@@ -8,6 +8,7 @@ pub fn small_design(edit rng: random.Rng) -> Design {
   var patterns = List<Pattern>(), line = 0
   for number in 0..rng.between(1, 2) {
     var blocks = List<Block>()
+    line += 1
     for _ in 0..rng.between(1, 3) {
       line += 1
       name = if rng.chance(0.5) { "a" } else { "b" }
@@ -35,6 +36,65 @@ pub fn small_design(edit rng: random.Rng) -> Design {
   Design { unit: "cm", length, hem: rng.below(4), patterns, strips, alignments }
 }
 
+// A design that's too large for `all_layouts`, with starts at which its alignments hold. The starts
+// are drawn first, and the alignments are then read off the cloth that they give.
+pub fn workable_design(edit rng: random.Rng) -> (Design, List<Int>) {
+  var patterns = List<Pattern>(), line = 0
+  for number in 0..rng.between(1, 4) {
+    var blocks = List<Block>(), left = [20, 40, 60, 120, 2 * rng.between(5, 60)][rng.below(5)]
+    line += 1
+    while left > 0 {
+      line += 1
+      length = min(left, 2 * rng.between(1, 15))
+      blocks.push(Block { name: ["a", "b", "c", "nkyɛmfrɛ"][rng.below(4)], length, line })
+      left -= length
+    }
+
+    patterns.push(Pattern { name: "p{number}", blocks })
+  }
+
+  strips = List.filled_by(rng.between(1, 12), _ => Size(rng.below(patterns.size)))
+  (length, hem) = (rng.between(1, 300), if rng.chance(0.2) { 0 } else { rng.below(50) })
+  var design = Design { unit: "cm", length, hem, patterns, strips, alignments: [] }
+  starts = List.filled_by(design.strips.size, strip => rng.below(repeat_of(design, strip)))
+  for right in 1..starts.size {
+    for _ in 0..rng.below(5) {
+      alignment = Alignment {
+        ..glimpsed_alignment(edit rng, design, starts, right),
+        line: line + 1,
+      }
+
+      if lines_up(design, alignment, starts) {
+        design.alignments.push(alignment)
+        line += 1
+      }
+    }
+  }
+
+  (design, starts)
+}
+
+// An alignment that's true of the first leader on the cloth, but perhaps of no other.
+fn glimpsed_alignment(
+  edit rng: random.Rng,
+  design: Design,
+  starts: [Int],
+  right: Size,
+) -> Alignment {
+  var leader = some_place(edit rng, design.patterns[design.strips[right - 1]], right - 1)
+  var partner = some_place(edit rng, design.patterns[design.strips[right]], right)
+  if rng.chance(0.5) { swap(edit leader, edit partner) }
+  offset = first_level(design, partner, starts) - first_level(design, leader, starts)
+  Alignment { leader, partner, offset }
+}
+
+fn first_level(design: Design, place: Place, marks: [Int]) -> Int {
+  blocks = laid_blocks(design, place.strip, marks[place.strip], repeat_of(design, place.strip))
+  first = blocks.first_where(laid => laid.name == place.block and laid.to > 0)
+    else panic("each repeat has the block")
+  first.level(place.point)
+}
+
 fn some_place(edit rng: random.Rng, pattern: Pattern, strip: Size) -> Place {
   block = pattern.blocks[rng.below(pattern.blocks.size)].name
   Place { strip, block, point: Point.all[rng.below(3)] }
@@ -47,11 +107,11 @@ pub fn repeat_of(design: Design, strip: Size) -> Int {
 // A block as it lies, measured from the top of the finished cloth.
 pub data Laid { name: Text, from: Int, to: Int }
 
-// The strip's blocks, from well above the cloth to well below it.
-pub fn laid_blocks(design: Design, strip: Size, mark: Int) -> List<Laid> {
+// The strip's blocks, from more than `margin` above the cloth to more than that below it.
+pub fn laid_blocks(design: Design, strip: Size, mark: Int, margin: Int = 0) -> List<Laid> {
   var laid = List<Laid>(), at = -mark - design.hem
-  while at > -40 { at -= repeat_of(design, strip) }
-  while at < design.length + 40 {
+  while at >= -margin { at -= repeat_of(design, strip) }
+  while at <= design.length + margin {
     for block in design.patterns[design.strips[strip]].blocks {
       laid.push(Laid { name: block.name, from: at, to: at + block.length })
       at += block.length
@@ -73,7 +133,10 @@ pub fn lines_up(design: Design, alignment: Alignment, marks: [Int]) -> Bool {
   Alignment { leader, partner, offset, .. } = alignment
   showing = laid_blocks(design, leader.strip, marks[leader.strip])
     .filter(laid => laid.name == leader.block and laid.to > 0 and laid.from < design.length)
-  levels = laid_blocks(design, partner.strip, marks[partner.strip])
+
+  // A leader that shows only in part may have its point beyond the cloth.
+  margin = offset.abs() + repeat_of(design, leader.strip)
+  levels = laid_blocks(design, partner.strip, marks[partner.strip], margin)
     .filter(laid => laid.name == partner.block)
     .map(laid => laid.level(partner.point))
   showing.any(laid => 0 <= laid.level(:middle) <= design.length)

@@ -16,6 +16,18 @@ test "there's a plan whenever one is possible, and its cuts line up" (seed: u64)
   expect plan.totals().woven == model.least_weaving(design, starts)
 }
 
+test "a wide design that's known to be workable gets a plan" (seed: u64) {
+  var rng = random.new(seed)
+  (design, starts) = model.workable_design(edit rng)
+  plan = make(design) else panic("a conflict was reported, though {starts} would do")
+  expect design.alignments.all(alignment => model.lines_up(design, alignment, plan.marks))
+
+  // The model tries every order of the pieces, which is too slow for more of them.
+  if plan.is_least and starts.size <= 6 {
+    expect plan.totals().woven <= model.least_weaving(design, starts)
+  }
+}
+
 test "the inspection refuses a missing, extra, moved or wrongly patterned piece" {
   design = reader.read_design("length 9\npattern p\nblock a 7\npattern q\nblock b 3\nstrips p q")
   var plan = make(design) else panic("nothing was asked")

@@ -1,3 +1,7 @@
+import random
+import ./model
+import ./weaver
+
 const sample = """
   unit in
   length 72  # finished
@@ -43,6 +47,14 @@ test "reads every kind of statement" {
   ]
 }
 
+test "a design reads back exactly as it was typed" (seed: u64) {
+  var rng = random.new(seed)
+  for drawn in [model.small_design(edit rng), model.workable_design(edit rng).0] {
+    design = weaver.life_size(drawn, edit rng)
+    expect read_design(weaver.design_file(design)) == design
+  }
+}
+
 test "a pattern's name stands for each of its strips" {
   expect pairs("align green adwen with gold babadua") == [(2, 1), (2, 3)]
   expect pairs("align gold babadua with 2 adwen") == [(1, 2), (3, 2)]
@@ -53,11 +65,15 @@ test "a pattern's name stands for each of its strips" {
 test "a mistake is reported with its line" {
   (statement, message) = each(
     ("length 3", "'length' is given twice"),
+    ("unit cm", "'unit' is given twice"),
+    ("hem 1", "'hem' is given twice"),
     ("block a", "expected a number"),
     ("block a 0", "a length has to be more than 0"),
     ("block a 3cm", "'3cm' isn't a number up to 1000000 with at most 4 decimal places"),
     ("block a 3 cm", "didn't expect 'cm'"),
     ("block a 3 adjustable", "give a range, as in 'adjustable 8 to 12'"),
+    ("block a 3 adjustable 2 or 4", "give a range, as in 'adjustable 8 to 12'"),
+    ("block a 3 adjustable 1 to 2", "the range has to go from shortest to longest"),
     ("block a 3 adjustable 4 to 5", "the range has to go from shortest to longest"),
     ("block \u{1B}[0m 3", "this line has a control character"),
     ("pattern Gold", "there's already a pattern 'Gold'"),
