@@ -2,6 +2,8 @@
 import random
 import server/scenarios { CommandResult, run_command, start_command }
 import ./model
+import ./page { Page }
+import ./weaver
 
 const checks = """
   length 100
@@ -100,4 +102,19 @@ test "every design gets an answer, and a conflict only if there's no way to cut"
 
   // With so few trials, the advice has to come from the equations.
   if is_impossible { expect not advice.advise(design, trial_limit: 3).is_empty() }
+}
+
+// Types the design, cuts by the page that comes back, and sews the pieces together.
+fn expect_true_page(design: Design) {
+  result = run_command("-", input: weaver.design_file(design))
+  expect result.exit_code == 0 and result.stderr == ""
+  var page = Page.new(result.stdout)
+  marks = page.cut_pieces(design)
+  expect design.alignments.all(alignment => model.lines_up(design, alignment, marks))
+}
+
+test "cutting by the printed page gives the cloth that was asked for" (seed: u64) with scenarios {
+  var rng = random.new(seed)
+  design = weaver.life_size(model.workable_design(edit rng).0, edit rng)
+  with_tool(() => expect_true_page(design))
 }

@@ -1,0 +1,131 @@
+// Follows a printed page as a weaver would, knowing only her design, and expects each word of it to
+// be true. Like the model, it calls none of the program's functions.
+import ./design { Design, Pattern }
+
+// The lines that are still to be read, without the blank ones.
+pub type Page { lines: Deque<Text> }
+
+pub fn Page.new(text: Str) -> Page {
+  var lines = Deque<Text>()
+  for line in text.lines() {
+    if not line.is_blank() { lines.push_back(line) }
+  }
+
+  Page { lines }
+}
+
+pub fn Page.is_finished(self) -> Bool { @lines.is_empty() }
+
+// Takes the next line if it has this form, and returns the word that stands for each `_`.
+pub fn Page.accept(edit self, form: Str) -> List<Text>? {
+  words = (try @lines.first()).words().map(word => "{word}")
+  wanted = form.words().list()
+  if words.size != wanted.size { return none }
+  var blanks = List<Text>()
+  for index, word in words {
+    if wanted[index] == "_" { blanks.push(word) } else if wanted[index] != word { return none }
+  }
+
+  _ = @lines.pop_front()
+  blanks
+}
+
+pub fn Page.read(edit self, form: Str) -> List<Text> {
+  @accept(form) else panic("expected '{form}', but the page says '{@lines.first() else ""}'")
+}
+
+// A printed length, in ticks.
+pub fn measured(number: Str) -> Int {
+  (whole, fraction) = number.cut('.')
+  places = (fraction else "").pad_end(5, '0')
+  expect places.size == 5
+  "{whole}{places}".to_int() else panic("'{number}' isn't a length")
+}
+
+// Cuts every band as the page says, and returns where each strip's piece began.
+pub fn Page.cut_pieces(edit self, design: Design) -> List<Int> {
+  @read_heading(design)
+  var marks = Map<Int, Int>(), woven = 0
+  for pattern in 0..design.patterns.size {
+    if design.strips.has(pattern) { woven += @cut_band(design, pattern, edit marks) }
+  }
+
+  @read_totals("In all:", design, design.strips.size, woven)
+  if @accept("No other way to cut needs less weaving.") is none {
+    _ = @read("This is the least weaving found. Not every choice of starting points was tried.")
+  }
+
+  List.filled_by(design.strips.size, strip => marks.get(strip) else panic("a strip has no piece"))
+}
+
+fn Page.read_heading(edit self, design: Design) {
+  pieces = if design.strips.size == 1 { "1 piece" } else { "{design.strips.size} pieces" }
+  cut_length = design.hem + design.length + design.hem
+  if design.hem == 0 {
+    expect @read("Cut {pieces} of _ {design.unit}.").map(measured) == [cut_length]
+  } else {
+    form = "Cut {pieces} of _ {design.unit}, including a hem of _ {design.unit} at each end."
+    expect @read(form).map(measured) == [cut_length, design.hem]
+  }
+
+  _ = @read("Begin each pattern with its first block, and measure the marks from there.")
+}
+
+// Returns the length woven.
+fn Page.cut_band(edit self, design: Design, index: Size, edit marks: Map<Int, Int>) -> Int {
+  pattern = design.patterns[index]
+  form = "Pattern {pattern.name}: weave _ {design.unit}. It repeats every _ {design.unit}."
+  heading = @read(form).map(measured)
+  _ = @read("From To Length Use Begins")
+
+  count = design.strips.count(each => each == index)
+  var reached = 0
+  for _ in 0..count {
+    if @accept("_ _ _ waste") is some(cells) { cut_off(cells, edit reached) }
+    mark = reached
+    (block, depth) = count_blocks_to(pattern, mark)
+    begins = if depth == 0 { "at {block}" } else { "_ {design.unit} into {block}" }
+    cells = @read("_ _ _ strip _ {begins}")
+    if depth > 0 { expect measured(cells[4]) == depth }
+    cut_off(cells, edit reached)
+    expect reached - mark == design.hem + design.length + design.hem
+
+    strip = (cells[3].to_int() else panic("a strip has a number")) - 1
+    expect design.strips[strip] == index and not marks.has(strip)
+    marks[strip] = mark
+  }
+
+  expect heading == [reached, pattern.blocks.sum(block => block.length)]
+  @read_totals("", design, count, reached)
+  reached
+}
+
+// A row has to begin where the last one ended, and be as long as it says.
+fn cut_off(cells: [Text], edit reached: Int) {
+  (from, to, length) = (measured(cells[0]), measured(cells[1]), measured(cells[2]))
+  expect from == reached and to == from + length and length > 0
+  reached = to
+}
+
+// Counts from the band's beginning. Returns the block that has this mark, and how deep in it that
+// is.
+fn count_blocks_to(pattern: Pattern, mark: Int) -> (Text, Int) {
+  var at = 0, repeat = 1
+  loop {
+    for index, block in pattern.blocks {
+      if mark < at + block.length {
+        return ("{block.name} (repeat {repeat}, block {index + 1})", mark - at)
+      }
+
+      at += block.length
+    }
+
+    repeat += 1
+  }
+}
+
+fn Page.read_totals(edit self, label: Str, design: Design, count: Int, woven: Int) {
+  (pieces, hems) = (count * design.length, count * 2 * design.hem)
+  totals = @read("{label} pieces _ + hems _ + waste _ = _ {design.unit} woven").map(measured)
+  expect totals == [pieces, hems, woven - pieces - hems, woven]
+}
