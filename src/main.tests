@@ -111,6 +111,8 @@ fn expect_true_page(design: Design) {
   var page = Page.new(result.stdout)
   marks = page.cut_pieces(design)
   expect design.alignments.all(alignment => model.lines_up(design, alignment, marks))
+  expect page.read_preview(design, marks) == design.length
+  expect page.is_finished()
 }
 
 test "cutting by the printed page gives the cloth that was asked for" (seed: u64) with scenarios {

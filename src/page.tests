@@ -1,6 +1,7 @@
 // Follows a printed page as a weaver would, knowing only her design, and expects each word of it to
 // be true. Like the model, it calls none of the program's functions.
 import ./design { Design, Pattern }
+import ./model { Laid }
 
 // The lines that are still to be read, without the blank ones.
 pub type Page { lines: Deque<Text> }
@@ -128,4 +129,56 @@ fn Page.read_totals(edit self, label: Str, design: Design, count: Int, woven: In
   (pieces, hems) = (count * design.length, count * 2 * design.hem)
   totals = @read("{label} pieces _ + hems _ + waste _ = _ {design.unit} woven").map(measured)
   expect totals == [pieces, hems, woven - pieces - hems, woven]
+}
+
+// Compares the preview with the cloth that these marks give. Returns how far down it was drawn.
+pub fn Page.read_preview(edit self, design: Design, marks: [Int]) -> Int {
+  _ = @read(
+    "The finished cloth, in {design.unit} from the top. A letter marks where a block begins."
+  )
+  _ = @read(List.filled_by(marks.size, strip => "{strip + 1}").join(" "))
+
+  // A row with no level carries on the one above it.
+  var rows = List<(Int?, List<Text>)>()
+  cells = "_ ".repeat(marks.size)
+  while @accept("_ {cells}") is some(row) {
+    rows.push((measured(row[0]), copy row[1..]))
+    while @accept(cells) is some(more) { rows.push((none, more)) }
+  }
+
+  bottom = measured(@read("_")[0])
+  cloth = List.filled_by(marks.size, strip => {
+    model.laid_blocks(Design { ..design, length: bottom }, strip, marks[strip])
+      .filter(laid => laid.to > 0 and laid.from < bottom)
+  })
+
+  showing = cloth.flat_map(blocks => blocks)
+  legend = @read_legend()
+  expect Set.of(legend.keys()) == Set.of(showing.map(laid => laid.name))
+  expect rows.filter_map(row => row.0)
+    == Set.of(showing.map(laid => max(laid.from, 0))).keys().sorted()
+  var level = 0
+  for (label, drawn) in rows {
+    level = label else level
+    expect drawn == cloth.map(blocks => picture_at(blocks, level, label is not none, legend))
+  }
+
+  bottom
+}
+
+// How each name's block begins, as in `#A#`.
+fn Page.read_legend(edit self) -> Map<Text, Text> {
+  var legend = Map<Text, Text>()
+  while @accept("_ _") is some([picture, name]) {
+    expect not legend.has(name) and not legend.values().has(picture)
+    legend[name] = picture
+  }
+
+  legend
+}
+
+fn picture_at(blocks: [Laid], level: Int, is_labeled: Bool, legend: Map<Text, Text>) -> Text {
+  block = blocks.first_where(laid => laid.from <= level < laid.to) else panic("a strip has no gaps")
+  picture = legend.get(block.name) else panic("the legend has every name")
+  if is_labeled and block.from == level { picture } else { picture[..1].repeat(picture.size) }
 }
