@@ -1,4 +1,8 @@
+import random
+import ./model
+import ./page { Page, measured }
 import ./reader
+import ./weaver
 
 // Gold repeats every 45 cm, and green every 22.
 fn advice_with(leeway: Str, trial_limit: Int = 1_000) -> Text {
@@ -28,3 +32,43 @@ expect advice_with("").starts_with("No block is adjustable.")
 
 expect advice_with("adjustable 1 to 12", trial_limit: 4)
   .starts_with("No change was found in 4 tries")
+
+// Edits the lines that the offer names, and expects each to be one that she allowed to change.
+fn follow_offer(edit page: Page, design: Design) -> Design {
+  var edited = design
+  while page.accept("line _ _ in pattern _ from _ to _ {design.unit}") is some(words) {
+    edit pattern = edited.patterns.first_where(each => "{each.name}," == words[2])
+      else panic("the offer names a pattern")
+    edit block = pattern.blocks.first_where(each => "{each.line}:" == words[0])
+      else panic("the offer names one of its lines")
+    expect block.name == words[1] and block.length == measured(words[3])
+
+    // She can only type four decimal places.
+    length = measured(words[4])
+    expect length != block.length and length % 10 == 0
+    expect block.leeway is some(leeway) and leeway.shortest <= length <= leeway.longest
+    block.length = length
+  }
+
+  edited
+}
+
+test "the change as it's printed is allowed, and gives the plan that's promised" (seed: u64) {
+  var rng = random.new(seed)
+  for _ in 0..10 {
+    design = weaver.life_size(model.small_design(edit rng), edit rng)
+    if plan.make(design) is not none { continue }
+
+    // With so few trials, some offers come from the search and some from the equations.
+    var page = Page.new(advise(design, trial_limit: 12))
+    if page.accept("To make every alignment hold, change:") is none { continue }
+    edited = follow_offer(edit page, design)
+    made = plan.make(edited) else panic("the change settles nothing")
+    expect edited.alignments.all(alignment => model.lines_up(edited, alignment, made.marks))
+
+    promise = "You would then weave _ {design.unit}."
+      + " Edit the design and run it again for the cutting marks."
+    expect page.read(promise).map(measured) == [made.totals().woven]
+    expect page.is_finished()
+  }
+}

@@ -1,5 +1,6 @@
 import random
 import ./model
+import ./page { Page, measured }
 import ./reader
 
 fn is_possible(design: Design, alignments: [Alignment]) -> Bool {
@@ -44,4 +45,47 @@ test "names the lines that conflict, once each" {
       Pattern gold repeats every 30 cm, but green every 31 cm.
       The same goes for strips 3-4, 4-5.
     """
+}
+
+fn expect_described(edit page: Page, alignment: Alignment) {
+  Alignment { leader, partner, offset, line } = alignment
+  relation = if offset == 0 {
+    "level with"
+  } else if offset > 0 {
+    "_ cm above"
+  } else {
+    "_ cm below"
+  }
+
+  form = "line {line}: the {leader.point.name} of every {leader.block} on strip {leader.strip + 1}"
+    + " is {relation} the {partner.point.name} of some {partner.block} on strip {partner.strip + 1}"
+  expect page.read(form).all(distance => measured(distance) == offset.abs())
+}
+
+test "the report gives each conflict that was found, as she asked for it" (seed: u64) {
+  var rng = random.new(seed)
+  design = model.small_design(edit rng)
+  found = find(design)
+  var page = Page.new(describe(design, found))
+  for conflict in found {
+    [only] = conflict.alignments else {
+      _ = page.read("These alignments can't hold together:")
+      for alignment in conflict.alignments { expect_described(edit page, alignment) }
+      continue
+    }
+
+    _ = page.read("This alignment can't hold along the whole cloth:")
+    expect_described(edit page, only)
+    strips = [only.leader.strip, only.partner.strip]
+    names = strips.map(strip => "p{design.strips[strip]}")
+    repeats = strips.map(strip => model.repeat_of(design, strip))
+    if repeats[0] % repeats[1] == 0 {
+      _ = page.read("Those blocks are spaced differently on the two strips.")
+    } else {
+      form = "Pattern {names[0]} repeats every _ cm, but {names[1]} every _ cm."
+      expect page.read(form).map(measured) == repeats
+    }
+  }
+
+  expect page.is_finished()
 }

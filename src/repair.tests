@@ -33,6 +33,11 @@ test "settles whatever can be settled, by the smallest single change if there is
 
     changed = changes.apply(design, found)
     expect workable.any(((varied, _)) => varied == changed)
+    for dropped in found {
+      partly_changed = changes.apply(design, found.filter(each => each != dropped))
+      expect not workable.any(((varied, _)) => varied == partly_changed)
+    }
+
     singles = workable.filter(((_, amounts)) => amounts.size == 1)
     if singles.map(((_, amounts)) => amounts[0]).min() is some(smallest) {
       expect singles.has((changed, [smallest]))

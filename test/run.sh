@@ -35,3 +35,9 @@ expect_text err 'no such file or folder'
 
 expect_exit 0 "$PROGRAM" --help
 expect_text out usage
+
+# A page that was cut short mustn't pass for a plan.
+if [ -w /dev/full ]; then
+  expect_exit 3 sh -c '"$PROGRAM" checks > /dev/full'
+  expect_text err 'the output is incomplete'
+fi
