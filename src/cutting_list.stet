@@ -1,7 +1,7 @@
 // Words a plan for the weaver.
 import unicode
 import ./cutting { Band, Totals }
-import ./design { Design, Pattern }
+import ./design { Design, Location, Pattern }
 import ./lengths { shown }
 import ./plan { Plan }
 
@@ -49,14 +49,9 @@ fn row(from: Int, to: Int, purpose: Str) -> List<Text> {
 
 // Says where a mark is by the blocks, which are easier to count than a long band is to measure.
 fn landmark(design: Design, pattern: Pattern, mark: Int) -> Text {
-  var depth = mark % pattern.repeat(), index = 0
-  while depth >= pattern.blocks[index].length {
-    depth -= pattern.blocks[index].length
-    index += 1
-  }
-
-  block = "{pattern.blocks[index].name} (repeat {mark / pattern.repeat() + 1}, block {index + 1})"
-  if depth == 0 { "at {block}" } else { "{design.measure(depth)} into {block}" }
+  Location { turn, block, depth } = pattern.locate(mark)
+  named = "{pattern.blocks[block].name} (repeat {turn + 1}, block {block + 1})"
+  if depth == 0 { "at {named}" } else { "{design.measure(depth)} into {named}" }
 }
 
 fn describe_totals(design: Design, totals: Totals) -> Text {

@@ -11,6 +11,9 @@ pub data Block { name: Text, length: Length, leeway: Leeway? = none, line: Int =
 
 pub data Pattern { name: Text, blocks: List<Block> } where blocks.size > 0
 
+// A position along a band, by its blocks: `depth` into this block, after `turn` whole repeats.
+pub data Location { turn: Int, block: Size, depth: Int }
+
 pub type Point = start | middle | end
 
 // A point of each block with this name, on one strip. Strips are counted from 0.
@@ -40,6 +43,17 @@ pub fn Pattern.begins(self, index: Size) -> Int {
   require index < @blocks.size
 
   @blocks[..index].sum(block => block.length)
+}
+
+pub fn Pattern.locate(self, position: Int) -> Location {
+  repeat = @repeat()
+  var depth = position.floor_mod(repeat), block: Size = 0
+  while depth >= @blocks[block].length {
+    depth -= @blocks[block].length
+    block += 1
+  }
+
+  Location { turn: position.floor_div(repeat), block, depth }
 }
 
 // How far into a block this point is.

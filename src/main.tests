@@ -3,6 +3,7 @@ import random
 import server/scenarios { CommandResult, run_command, start_command }
 import ./model
 import ./page { Page }
+import ./solver
 import ./weaver
 
 const checks = """
@@ -104,11 +105,9 @@ test "every design gets an answer, and a conflict only if there's no way to cut"
   if is_impossible { expect not advice.advise(design, trial_limit: 3).is_empty() }
 }
 
-// Types the design, cuts by the page that comes back, and sews the pieces together.
-fn expect_true_page(design: Design) {
-  result = run_command("-", input: weaver.design_file(design))
-  expect result.exit_code == 0 and result.stderr == ""
-  var page = Page.new(result.stdout)
+// Cuts by the page, and sews the pieces together.
+fn expect_true_page(design: Design, printed: Str) {
+  var page = Page.new(printed)
   marks = page.cut_pieces(design)
   expect design.alignments.all(alignment => model.lines_up(design, alignment, marks))
   expect page.read_preview(design, marks) == design.length
@@ -118,5 +117,27 @@ fn expect_true_page(design: Design) {
 test "cutting by the printed page gives the cloth that was asked for" (seed: u64) with scenarios {
   var rng = random.new(seed)
   design = weaver.life_size(model.workable_design(edit rng).0, edit rng)
-  with_tool(() => expect_true_page(design))
+  with_tool(() => {
+    result = run_command("-", input: weaver.design_file(design))
+    expect result.exit_code == 0 and result.stderr == ""
+    expect_true_page(design, result.stdout)
+  })
+}
+
+// A test that runs the whole command gets only a few seeds, and this one gets many.
+test "every page is true of its design" (seed: u64) {
+  var rng = random.new(seed)
+  for drawn in [model.small_design(edit rng), model.workable_design(edit rng).0] {
+    design = weaver.life_size(drawn, edit rng)
+    if solver.solve(design) is :solved(_) { expect_true_page(design, answer(design).1) }
+  }
+}
+
+test "the longest cloth of the shortest blocks gets its marks" with scenarios {
+  with_tool(() => {
+    result = run_command("-", input: "length 1000000\npattern p\nblock a 0.0001\nstrips p")
+    expect result.exit_code == 0
+    expect result.stdout.contains("0  1000000  1000000  strip 1  at a (repeat 1, block 1)")
+    expect result.stdout.contains("Only the top 1 cm of 1000000 cm is drawn")
+  })
 }

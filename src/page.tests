@@ -143,7 +143,9 @@ pub fn Page.read_preview(edit self, design: Design, marks: [Int]) -> Int {
   cells = "_ ".repeat(marks.size)
   while @accept("_ {cells}") is some(row) {
     rows.push((measured(row[0]), copy row[1..]))
-    while @accept(cells) is some(more) { rows.push((none, more)) }
+    while not @lines[0].trim()[0].is_digit() and @accept(cells) is some(more) {
+      rows.push((none, more))
+    }
   }
 
   bottom = measured(@read("_")[0])
@@ -161,6 +163,12 @@ pub fn Page.read_preview(edit self, design: Design, marks: [Int]) -> Int {
   for (label, drawn) in rows {
     level = label else level
     expect drawn == cloth.map(blocks => picture_at(blocks, level, label is not none, legend))
+  }
+
+  if bottom != design.length {
+    form = "Only the top _ {design.unit} of _ {design.unit} is drawn,"
+      + " as there are too many blocks to draw them all."
+    expect bottom < design.length and @read(form).map(measured) == [bottom, design.length]
   }
 
   bottom

@@ -2,62 +2,99 @@
 //
 // A new row begins wherever any block does, so no block is too small to show, and two blocks begin
 // on the same row only if they're exactly level. Extra rows keep the picture roughly to scale.
-import ./design { Design }
+import ./design { Design, Location, Pattern }
 import ./lengths { shown }
 
 const textures = "#.=:%~+/*-"
 const rows_to_scale = 36
 
-// A block that shows, measured from the top of the cloth. Blocks of one name have the same key.
-type Patch { key: Size, from: Int, to: Int }
+// A cloth may have billions of blocks, so the picture stops at whichever of these comes first.
+const max_rows = 10_000
+const max_cells = 1_000_000
 
-pub fn draw(design: Design, marks: [Int]) -> Text {
-  var keys = Map<Text, Size>(), columns = List<List<Patch>>()
-  for strip, mark in marks { columns.push(patches(design, strip, mark, edit keys)) }
+// A stretch of the cloth, measured from its top, with where each strip is as the stretch begins.
+type Row { from: Int, to: Int, strips: List<Location> }
 
-  var levels = columns.flat_map(column => column.map(patch => max(patch.from, 0))).sorted()
-  levels.dedup()
-  levels.push(design.length)
-
-  margin = levels.map(level => shown(level).size).max() else panic("the cloth has a top")
+pub fn draw(design: Design, marks: [Int], row_limit: Int = max_rows) -> Text {
+  rows = top_rows(design, marks, min(row_limit, max_cells.ceil_div(marks.size)))
+  bottom = rows[rows.size - 1].to
+  keys = keys_of(design, rows)
+  margin = (rows.map(row => shown(row.to).size)).max() else panic("the cloth has a row")
   width = max(3, max("{marks.size}".size, letters(keys.size).size))
   var text =
     "The finished cloth, in {design.unit} from the top. A letter marks where a block begins.\n"
   text.add(
     line("", margin, List.filled_by(marks.size, strip => centered("{strip + 1}", " ", width)))
   )
-  for index in 1..levels.size {
-    level = levels[index - 1]
-    row = columns.map(column => column[column.partition_point(patch => patch.to <= level)])
-    text.add(
-      line(shown(level), margin, row.map(patch => cell(patch.key, patch.from == level, width)))
-    )
-    for _ in 1..((levels[index] - level) * rows_to_scale + design.length / 2) / design.length {
-      text.add(line("", margin, row.map(patch => cell(patch.key, false, width))))
+  for row in rows {
+    var first = List<Text>(), rest = List<Text>()
+    height = ((row.to - row.from) * rows_to_scale + bottom / 2) / bottom
+    for strip, location in row.strips {
+      key = keys.get(row.name_on(design, strip)) else panic("each name has a key")
+      first.push(cell(key, location.depth == 0, width))
+      if height > 1 { rest.push(cell(key, false, width)) }
     }
+
+    text.add(line(shown(row.from), margin, first))
+    for _ in 1..height { text.add(line("", margin, rest)) }
   }
 
-  text.add(line(shown(design.length), margin, []) + "\n")
+  text.add(line(shown(bottom), margin, []) + "\n")
   for name, key in keys { text.add("  {cell(key, true, width)} {name}\n") }
+  if bottom < design.length {
+    text.add("\nOnly the top {design.measure(bottom)} of {design.measure(design.length)} is drawn")
+    text.add(", as there are too many blocks to draw them all.\n")
+  }
+
   text
 }
 
-fn patches(design: Design, strip: Size, mark: Int, edit keys: Map<Text, Size>) -> List<Patch> {
-  pattern = design.pattern_of(strip)
-  var found = List<Patch>(), from = -((mark + design.hem) % pattern.repeat())
-  while from < design.length {
-    for block in pattern.blocks {
-      to = from + block.length
-      if to > 0 and from < design.length {
-        next_key = keys.size
-        found.push(Patch { key: keys.get_or_insert(block.name, next_key), from, to })
-      }
+fn top_rows(design: Design, marks: [Int], row_limit: Int) -> List<Row> {
+  var rows = List<Row>(), from = 0
+  var strips =
+    List.filled_by(marks.size, strip => design.pattern_of(strip).locate(marks[strip] + design.hem))
+  while from < design.length and rows.size < row_limit {
+    var height = design.length - from
+    for strip, location in strips {
+      height = min(height, design.pattern_of(strip).blocks[location.block].length - location.depth)
+    }
 
-      from = to
+    rows.push(Row { from, to: from + height, strips })
+    strips =
+      List.filled_by(marks.size, strip => advanced(design.pattern_of(strip), strips[strip], height))
+    from += height
+  }
+
+  rows
+}
+
+// Goes on along the band, at most to the end of the block.
+fn advanced(pattern: Pattern, location: Location, distance: Int) -> Location {
+  Location { turn, block, depth } = location
+  if depth + distance < pattern.blocks[block].length {
+    Location { turn, block, depth: depth + distance }
+  } else if block + 1 < pattern.blocks.size {
+    Location { turn, block: block + 1, depth: 0 }
+  } else {
+    Location { turn: turn + 1, block: 0, depth: 0 }
+  }
+}
+
+fn Row.name_on(self, design: Design, strip: Size) -> Str {
+  design.pattern_of(strip).blocks[@strips[strip].block].name
+}
+
+// Numbers the names that show, down each strip in turn.
+fn keys_of(design: Design, rows: [Row]) -> Map<Text, Size> {
+  var keys = Map<Text, Size>()
+  for strip in 0..design.strips.size {
+    for row in rows {
+      next_key = keys.size
+      _ = keys.get_or_insert(row.name_on(design, strip), next_key)
     }
   }
 
-  found
+  keys
 }
 
 fn line(label: Str, margin: Size, cells: [Text]) -> Text {

@@ -1,4 +1,8 @@
+import random
+import ./model
+import ./page { Page }
 import ./reader
+import ./weaver
 
 expect [letters(0), letters(25), letters(26), letters(702)] == ["A", "Z", "AA", "AAA"]
 
@@ -24,4 +28,21 @@ test "shows each block where it lies, however thin, and leaves out the hems" {
   ]
   expect lines[8..40].all(each => each == "       === ===")
   expect lines[40..] == ["    36", "", "  #A# motif", "  .B. thread", "  =C= plain"]
+}
+
+test "a preview that stops early is true as far as it goes, and says so" (seed: u64) {
+  var rng = random.new(seed)
+  design = weaver.life_size(model.small_design(edit rng), edit rng)
+  marks = design.strips.map(_ => rng.below(5 * design.length))
+  row_limit = rng.between(1, 12)
+  var page = Page.new(draw(design, marks, row_limit)), ends = Set<Int>()
+  for strip, mark in marks {
+    for laid in model.laid_blocks(design, strip, mark) {
+      if 0 < laid.to < design.length { ends.add(laid.to) }
+    }
+  }
+
+  bottom = ends.keys().sorted().get(row_limit - 1) else design.length
+  expect page.read_preview(design, marks) == bottom
+  expect page.is_finished()
 }

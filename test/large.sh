@@ -34,3 +34,11 @@ strips long short long short long short long short
 align long motif with short thread
 END
 grep -qF 'waste 0 = 2400 cm woven' out
+
+# Each of these strips has ten billion blocks, of which the preview draws the first thousand.
+{
+  printf 'length 1000000\npattern p\nblock a 0.0001\n'
+  for _ in $(seq 1000); do echo 'strips p'; done
+} | "$PROGRAM" - > out
+test "$(grep -c ' strip [0-9]' out)" = 1000
+grep -qF 'Only the top 0.1 cm of 1000000 cm is drawn' out
