@@ -83,6 +83,11 @@ fn is_block_met(alignment: Alignment, leading: Sewn, following: Sewn, index: Siz
       )
     }
 
+    // Both patterns have come round together, so the rest of the cloth repeats what was checked.
+    if turn > first_turn and (turn - first_turn) * repeat % following.pattern.repeat() == 0 {
+      return true
+    }
+
     position = turn * repeat + begins + to_partner
     if not is_place_at(following.pattern, alignment.partner, position) { return false }
   }

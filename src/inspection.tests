@@ -39,3 +39,20 @@ test "agrees with the model" (seed: u64) {
     }
   }
 }
+
+test "a leader that meets a different partner each time is followed until one is missing" {
+  (last_name, is_whole) = each(("a", true), ("b", false))
+  design = reader.read_design("""
+    length 1000000
+    pattern short
+      block a 0.0001
+    pattern long
+      block a 0.0001
+      block a 0.0001
+      block a 0.0001
+      block {last_name} 0.0001
+    strips short long
+    align 1 a with 2 a
+    """)
+  expect is_met(design.alignments[0], sewn(design, 0, 0), sewn(design, 1, 0)) == is_whole
+}

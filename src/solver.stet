@@ -116,6 +116,10 @@ fn Marked.first_points(self, hem: Int) -> List<Int> {
 fn narrow(edit links: List<Link>, design: Design, alignment: Alignment) {
   (leaders, partners) = (marked(design, alignment.leader), marked(design, alignment.partner))
   remainders = Set.of(partners.blocks.map(partner => partner.point % partners.repeat))
+
+  // A leader that's met more times in a row than there are remainders has met one of them twice,
+  // and so is met for ever. A cloth that's longer than that rules out no more starts.
+  length = min(design.length, (remainders.size + 1) * leaders.repeat)
   for edit link in links {
     // How far the partner's start and the left strip's start are past the leader's.
     (to_partner, to_left) = if alignment.leads_from_left() {
@@ -124,7 +128,7 @@ fn narrow(edit links: List<Link>, design: Design, alignment: Alignment) {
       (-link.shift, -link.shift)
     }
 
-    starts = leader_starts(design, leaders, point => {
+    starts = leader_starts(leaders, design.hem, length, point => {
       remainders.has((point + alignment.offset + to_partner).floor_mod(partners.repeat))
     })
 
@@ -135,17 +139,17 @@ fn narrow(edit links: List<Link>, design: Design, alignment: Alignment) {
 }
 
 // The starts that put the middle of some leader on the cloth, and no part of any that's unmet.
-fn leader_starts(design: Design, leaders: Marked, is_met: fn(Int) -> Bool) -> List<Span> {
+fn leader_starts(leaders: Marked, hem: Int, length: Int, is_met: fn(Int) -> Bool) -> List<Span> {
   var unspoiled: List<Span> = [Span { from: 0, to: leaders.repeat }], seen = List<Span>()
-  for turn in design.hem / leaders.repeat..(design.hem + design.length) / leaders.repeat + 2 {
+  for turn in hem / leaders.repeat..(hem + length) / leaders.repeat + 2 {
     for block in leaders.blocks {
       // With this start, the block begins at the very top of the cloth.
-      at_top = turn * leaders.repeat + block.begins - design.hem
+      at_top = turn * leaders.repeat + block.begins - hem
       if is_met(turn * leaders.repeat + block.point) {
         middle_at_top = at_top + block.length / 2
-        seen.push(Span { from: middle_at_top - design.length, to: middle_at_top + 1 })
+        seen.push(Span { from: middle_at_top - length, to: middle_at_top + 1 })
       } else {
-        showing = Span { from: at_top - design.length + 1, to: at_top + block.length }
+        showing = Span { from: at_top - length + 1, to: at_top + block.length }
         unspoiled = spans.without(unspoiled, showing)
         if unspoiled.is_empty() { return [] }
       }

@@ -1,5 +1,6 @@
 import random
 import ./model
+import ./reader
 
 // Follows the links from each start of the first strip.
 fn linked_layouts(design: Design) -> List<List<Int>> {
@@ -38,4 +39,13 @@ test "finds exactly the layouts that trying every start finds" (seed: u64) {
 test "the first leader on the cloth may be in the second repeat" {
   var rng = random.new(12659999177657749960)
   expect_agreement(edit rng)
+}
+
+test "a leader that meets every partner once may still miss on its next turn" {
+  partners = each(1..5)
+  file = "pattern p\nblock a 1\npattern q\n{"block a 1\n".repeat(partners)}block b 1\n"
+    + "strips p q\nalign 1 a with 2 a\n"
+  expect solve(reader.read_design("{file}length {partners}")) is :solved(_)
+  expect solve(reader.read_design("{file}length {partners}.0001")) is :stuck(_)
+  expect solve(reader.read_design("{file}length 1000000")) is :stuck(_)
 }

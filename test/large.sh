@@ -42,3 +42,17 @@ grep -qF 'waste 0 = 2400 cm woven' out
 } | "$PROGRAM" - > out
 test "$(grep -c ' strip [0-9]' out)" = 1000
 grep -qF 'Only the top 0.1 cm of 1000000 cm is drawn' out
+
+# An alignment has to hold five billion times here, and does once block b is changed.
+finest() {
+  printf 'length 1000000\nhem 1000000\nstrips p q p\nalign p a with q b\n'
+  printf 'pattern p\nblock a 0.0001\nblock b 0.0001\n'
+  printf 'pattern q\nblock a 0.0001\nblock b %s adjustable 0.0001 to 0.0004\n' "$1"
+}
+
+code=0
+finest 0.0002 | "$PROGRAM" - > out || code=$?
+test "$code" = 1
+grep -qF 'b in pattern q, from 0.0002 to 0.0001 cm' out
+finest 0.0001 | "$PROGRAM" - > out
+grep -qF 'waste 0.0001 = 9000000.0001 cm woven' out
