@@ -24,3 +24,4 @@
 - If changing one block is enough, the smallest such change is offered. Otherwise several blocks change, and each of those changes is needed, but they may not be the fewest.
 - After 200,000 combinations of lengths, the search makes one attempt to solve for them all at once. If that fails too, it says that there may still be a change.
 - The preview has a row for each level at which a block begins, up to 10,000 of them, or 1,000,000 divided by the number of strips if that's fewer. It then says how much of the cloth it drew. The marks are always printed in full.
+- A block's name is printed as it's first spelled in the file.

@@ -46,3 +46,9 @@ test "a preview that stops early is true as far as it goes, and says so" (seed: 
   expect page.read_preview(design, marks) == bottom
   expect page.is_finished()
 }
+
+test "a name has one letter, however each pattern capitalizes it" {
+  design =
+    reader.read_design("length 9\npattern p\nblock Adwen 9\npattern q\nblock adwen 9\nstrips p q")
+  expect draw(design, [0, 0]).contains("  0 #A# #A#\n")
+}

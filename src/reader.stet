@@ -25,6 +25,7 @@ type Draft {
   patterns: List<DraftPattern> = [],
   strips: List<Mention> = [],
   requests: List<Request> = [],
+  spellings: Map<Text, Text> = Map(),  // of the blocks' names, by `unicode.name_key`
 }
 
 type DraftPattern { name: Text, blocks: List<Block>, line: Int }
@@ -166,7 +167,7 @@ fn Draft.add_block(edit self, edit statement: Statement) {
   typed = statement.word("a name for the block")
 
   // A name that comes again keeps its first spelling, so that other modules can compare by `==`.
-  name: Text = blocks.first_where(block => is_same_name(block.name, typed))?.name else typed
+  name: Text = @spellings.get_or_insert(unicode.name_key(typed), typed)
   length = statement.length()
   blocks.push(Block { name, length, leeway: statement.leeway(length), line: statement.line })
 }
