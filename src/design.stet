@@ -45,6 +45,13 @@ pub fn Pattern.begins(self, index: Size) -> Int {
   @blocks[..index].sum(block => block.length)
 }
 
+// Where along the band a block begins, after `turn` whole repeats.
+pub spec fn Pattern.woven_at(self, index: Int, turn: Int) -> Int {
+  require 0 <= index < @blocks.size
+
+  turn * @blocks.sum(block => block.length) + @blocks[..index].sum(block => block.length)
+}
+
 pub fn Pattern.locate(self, position: Int) -> Location {
   repeat = @repeat()
   var depth = position.floor_mod(repeat), block: Size = 0

@@ -2,28 +2,38 @@
 // use this module, which is here to judge its answers.
 //
 // Positions are measured along a woven band, and a *turn* counts the repeats before a block.
-import ./design { Alignment, Design, Pattern, Place }
+import ./design { Alignment, Design, Pattern, Place, Point }
 
 // A piece as it's sewn in. The finished cloth shows its band from `top` to `bottom`.
 pub data Sewn { pattern: Pattern, top: Int, bottom: Int }
 
 pub fn sewn(design: Design, strip: Size, mark: Int) -> Sewn {
+  // All of the piece shows, but for a hem at each end.
+  claim result.top - mark == design.hem and result.bottom - result.top == design.length
+  claim result.pattern == design.patterns[design.strips[strip]]
+
   top = mark + design.hem
   Sewn { pattern: design.pattern_of(strip), top, bottom: top + design.length }
 }
 
-spec fn woven_at(pattern: Pattern, index: Int, turn: Int) -> Int {
+// This doesn't call `Point.depth`, or a slip there would move the solver and its judge alike.
+spec fn point_at(pattern: Pattern, index: Int, turn: Int, point: Point) -> Int {
   require 0 <= index < pattern.blocks.size
 
-  turn * pattern.blocks.sum(block => block.length)
-    + pattern.blocks[..index].sum(block => block.length)
+  begins = pattern.woven_at(index, turn)
+  match point {
+    :start => begins
+    :middle => begins + pattern.blocks[index].length / 2
+    :end => begins + pattern.blocks[index].length
+  }
 }
 
+// Some block of the place has its point a whole number of repeats from this position.
 spec fn has_place_at(pattern: Pattern, place: Place, position: Int) -> Bool {
+  repeat = pattern.blocks.sum(block => block.length)
   any index, block in pattern.blocks {
-    block.name == place.block and any turn: Int {
-      woven_at(pattern, index, turn) + place.point.depth(block.length) == position
-    }
+    block.name == place.block
+      and (position - point_at(pattern, index, 0, place.point)) % repeat == 0
   }
 }
 
@@ -33,12 +43,18 @@ spec fn always_meets(alignment: Alignment, leading: Sewn, following: Sewn, index
 
   length = leading.pattern.blocks[index].length
   every turn: Int {
-    at = woven_at(leading.pattern, index, turn)
+    at = leading.pattern.woven_at(index, turn)
     if leading.top < at + length and at < leading.bottom {
-      level = at + alignment.leader.point.depth(length) - leading.top
-      has_place_at(following.pattern, alignment.partner, following.top + level + alignment.offset)
+      meets(alignment, leading, following, index, turn)
     }
   }
+}
+
+spec fn meets(alignment: Alignment, leading: Sewn, following: Sewn, index: Int, turn: Int) -> Bool {
+  require 0 <= index < leading.pattern.blocks.size
+
+  level = point_at(leading.pattern, index, turn, alignment.leader.point) - leading.top
+  has_place_at(following.pattern, alignment.partner, following.top + level + alignment.offset)
 }
 
 pub spec fn holds(alignment: Alignment, leading: Sewn, following: Sewn) -> Bool {
@@ -47,18 +63,31 @@ pub spec fn holds(alignment: Alignment, leading: Sewn, following: Sewn) -> Bool 
   }
 }
 
+// A number of turns, which unlike an Int has no limit.
+spec data Turns { count: Int }
+
+spec fn Sewn.has_middle_at(self, index: Int, turns: Turns) -> Bool {
+  require 0 <= index < @pattern.blocks.size
+
+  @top <= point_at(@pattern, index, turns.count, :middle) <= @bottom
+}
+
+// The middle of some leader is on the cloth. An alignment would hold trivially if none showed.
+pub spec fn is_seen(alignment: Alignment, leading: Sewn) -> Bool {
+  any index, block in leading.pattern.blocks {
+    block.name == alignment.leader.block
+      and any turns: Turns { leading.has_middle_at(index, turns) }
+  }
+}
+
 fn is_place_at(pattern: Pattern, place: Place, position: Int) -> Bool {
-  claim if result { has_place_at(pattern, place, position) }
+  claim result == has_place_at(pattern, place, position)
 
   repeat = pattern.repeat()
   for index, block in pattern.blocks {
     if block.name != place.block { continue }
-    depth = place.point.depth(block.length)
-    distance = position - pattern.begins(index) - depth
-    if distance % repeat == 0 {
-      prove woven_at(pattern, index, distance / repeat) + depth == position
-      return true
-    }
+    distance = position - pattern.begins(index) - place.point.depth(block.length)
+    if distance % repeat == 0 { return true }
   }
 
   false
@@ -66,55 +95,106 @@ fn is_place_at(pattern: Pattern, place: Place, position: Int) -> Bool {
 
 fn is_block_met(alignment: Alignment, leading: Sewn, following: Sewn, index: Size) -> Bool {
   require index < leading.pattern.blocks.size
-  claim if result { always_meets(alignment, leading, following, index) }
+  claim result == always_meets(alignment, leading, following, index)
 
-  repeat = leading.pattern.repeat()
+  (repeat, partner_repeat) = (leading.pattern.repeat(), following.pattern.repeat())
   begins = leading.pattern.begins(index)
   length = leading.pattern.blocks[index].length
   to_partner = alignment.leader.point.depth(length) - leading.top + following.top + alignment.offset
   first_turn = (leading.top - begins - length).floor_div(repeat) + 1
   end_turn = (leading.bottom - 1 - begins).floor_div(repeat) + 1
+  prove every turn: Int {
+    at = leading.pattern.woven_at(index, turn)
+    (leading.top < at + length and at < leading.bottom) == (first_turn <= turn < end_turn)
+  }
+
   for turn in first_turn..end_turn {
-    invariant every done in first_turn..turn {
-      has_place_at(
-        following.pattern,
-        alignment.partner,
-        woven_at(leading.pattern, index, done) + to_partner,
-      )
-    }
+    invariant every done in first_turn..turn { meets(alignment, leading, following, index, done) }
 
     // Both patterns have come round together, so the rest of the cloth repeats what was checked.
-    if turn > first_turn and (turn - first_turn) * repeat % following.pattern.repeat() == 0 {
+    if turn > first_turn and (turn - first_turn) * repeat % partner_repeat == 0 {
+      prove every later in first_turn..end_turn {
+        meets(alignment, leading, following, index, later)
+      } by {
+        meets_for_ever(alignment, leading, following, index, first_turn, turn - first_turn, later)
+      }
+
       return true
     }
 
     position = turn * repeat + begins + to_partner
-    if not is_place_at(following.pattern, alignment.partner, position) { return false }
-  }
-
-  prove every turn: Int {
-    at = woven_at(leading.pattern, index, turn)
-    if leading.top < at + length and at < leading.bottom { first_turn <= turn < end_turn }
+    if not is_place_at(following.pattern, alignment.partner, position) {
+      prove not meets(alignment, leading, following, index, turn)
+      return false
+    }
   }
 
   true
 }
 
 fn Sewn.shows_middle(self, index: Size) -> Bool {
+  require index < @pattern.blocks.size
+  claim result == any turns: Turns { @has_middle_at(index, turns) }
+
   middle = @pattern.begins(index) + @pattern.blocks[index].length / 2
-  @top + (middle - @top).floor_mod(@pattern.repeat()) <= @bottom
+  repeat = @pattern.repeat()
+  highest = @top + (middle - @top).floor_mod(repeat)
+  spec first = Turns { count: -(middle - @top).floor_div(repeat) }
+  prove point_at(@pattern, index, first.count, :middle) == highest
+  prove @has_middle_at(index, first) == (highest <= @bottom)
+  prove every turns: Turns {
+    if @has_middle_at(index, turns) { turns.count >= first.count }
+  }
+
+  highest <= @bottom
 }
 
-// Besides holding, an alignment has to be seen: the middle of some leader block is on the cloth.
 pub fn is_met(alignment: Alignment, leading: Sewn, following: Sewn) -> Bool {
-  claim if result { holds(alignment, leading, following) }
+  claim result == (holds(alignment, leading, following) and is_seen(alignment, leading))
 
-  var is_seen = false
+  var shows_a_middle = false
   for index, block in leading.pattern.blocks {
     if block.name != alignment.leader.block { continue }
     if not is_block_met(alignment, leading, following, index) { return false }
-    if leading.shows_middle(index) { is_seen = true }
+    if leading.shows_middle(index) { shows_a_middle = true }
   }
 
-  is_seen
+  shows_a_middle
+}
+
+// If `period` turns of the leader are whole repeats of the partner, one period speaks for all.
+proof fn meets_for_ever(
+  alignment: Alignment,
+  leading: Sewn,
+  following: Sewn,
+  index: Int,
+  first: Int,
+  period: Int,
+  turn: Int,
+) {
+  require 0 <= index < leading.pattern.blocks.size, period > 0, first <= turn
+  require period * leading.pattern.blocks.sum(block => block.length)
+      % following.pattern.blocks.sum(block => block.length)
+    == 0
+  require every done in first..first + period { meets(alignment, leading, following, index, done) }
+  decreases turn - first
+  claim meets(alignment, leading, following, index, turn)
+
+  if turn >= first + period {
+    meets_for_ever(alignment, leading, following, index, first, period, turn - period)
+    level = point_at(leading.pattern, index, turn - period, alignment.leader.point) - leading.top
+    distance = period * leading.pattern.blocks.sum(block => block.length)
+    place_comes_again(
+      following.pattern,
+      alignment.partner,
+      following.top + level + alignment.offset,
+      distance,
+    )
+  }
+}
+
+proof fn place_comes_again(pattern: Pattern, place: Place, position: Int, distance: Int) {
+  require has_place_at(pattern, place, position)
+  require distance % pattern.blocks.sum(block => block.length) == 0
+  claim has_place_at(pattern, place, position + distance)
 }

@@ -25,6 +25,16 @@ pub fn make(design: Design) -> Plan? {
     }
   }
 
+  // No alignment is met by leaving its block off the cloth.
+  claim if result is some(plan) {
+    every alignment in design.alignments {
+      inspection.is_seen(
+        alignment,
+        sewn(design, alignment.leader.strip, plan.marks[alignment.leader.strip]),
+      )
+    }
+  }
+
   claim if result is some(plan) { plan.has_one_piece_per_strip(design) }
   claim if result is some(plan) {
     every band in plan.bands { band.is_accounted_for(design.length, design.hem) }

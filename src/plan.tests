@@ -40,3 +40,20 @@ test "the inspection refuses a missing, extra, moved or wrongly patterned piece"
 
   expect not plan.has_one_piece_per_strip(design)
 }
+
+test "an alignment isn't met by leaving its block off the cloth, though that would save weaving" {
+  design = reader.read_design("""
+    length 10
+    hem 2
+    pattern p
+      block plain 50
+      block motif 4
+    pattern q
+      block motif 1
+    strips p q
+    align 1 motif with 2 motif
+    """)
+
+  // The motif's middle is 52 along the band, and comes at the very bottom of the cloth.
+  expect make(design)?.marks is some([4_000_000, 0])
+}
