@@ -36,6 +36,7 @@ pub fn make(design: Design) -> Plan? {
   }
 
   claim if result is some(plan) { plan.has_one_piece_per_strip(design) }
+  claim if result is some(plan) { plan.cuts_match_strips(design) }
   claim if result is some(plan) {
     every band in plan.bands { band.is_accounted_for(design.length, design.hem) }
   }
@@ -68,19 +69,40 @@ fn mark_bands(design: Design, starts: [Int]) -> List<Band> {
   bands
 }
 
+// Every cut is for a strip of its band's pattern, at the mark that was inspected for that strip,
+// and every strip has just one cut.
+spec fn Plan.cuts_match_strips(self, design: Design) -> Bool {
+  (every pattern, band in @bands {
+    every cut in band.cuts {
+      design.strips.get(cut.strip) == pattern and @marks.get(cut.strip) == cut.from
+    }
+  })
+    and every strip, pattern in design.strips {
+      pattern < @bands.size and @bands[pattern].cuts.count(cut => cut.strip == strip) == 1
+    }
+}
+
 // Each strip is cut once, from its own pattern's band and at its mark, and nothing else is cut.
 fn Plan.has_one_piece_per_strip(self, design: Design) -> Bool {
-  @marks.size == design.strips.size
-    and @bands.sum(band => band.cuts.size) == design.strips.size
-    and every strip in 0..design.strips.size {
-      @bands[design.strips[strip]].cuts.count(
-        cut => cut.strip == strip and cut.from == @marks[strip]
-      ) == 1
+  claim if result { @cuts_match_strips(design) }
+
+  for pattern, band in @bands {
+    for cut in band.cuts {
+      if design.strips.get(cut.strip) != pattern or @marks.get(cut.strip) != cut.from {
+        return false
+      }
     }
+  }
+
+  @marks.size == design.strips.size and every strip in 0..design.strips.size {
+    @bands[design.strips[strip]].cuts.count(cut => cut.strip == strip) == 1
+  }
 }
 
 pub fn Plan.totals(self) -> Totals {
   claim if @bands.all(band => band.totals.adds_up()) { result.adds_up() }
+  claim result.pieces == @bands.sum(band => band.totals.pieces)
+  claim result.hems == @bands.sum(band => band.totals.hems)
   claim result.woven == @bands.sum(band => band.totals.woven)
 
   Totals {
