@@ -1,11 +1,16 @@
 // Words a plan for the weaver.
 import unicode
-import ./cutting { Band, Totals }
+import ./cutting { Band, Cut, Totals }
 import ./design { Design, Location, Pattern }
-import ./lengths { shown }
+import ./lengths { shown, worth }
 import ./plan { Plan }
 
+// A line of a band's table, as it's printed.
+type Row { from: Text, to: Text, length: Text, purpose: Text, begins: Text }
+
 pub fn describe(design: Design, plan: Plan) -> Text {
+  proved require every band in plan.bands { band.is_accounted_for(design.length, design.hem) }
+
   var text = "Cut {design.strips.size.with_noun("piece")} of {design.measure(design.cut_length())}"
   if design.hem > 0 {
     text.add(", including a hem of {design.measure(design.hem)} at each end")
@@ -28,30 +33,119 @@ pub fn describe(design: Design, plan: Plan) -> Text {
 }
 
 fn describe_band(design: Design, pattern: Pattern, band: Band) -> Text {
-  var rows: List<List<Text>> = [["", "From", "To", "Length", "Use", "Begins"]]
-  for cut in band.cuts {
-    if cut.waste > 0 { rows.push(row(cut.from - cut.waste, cut.from, "waste")) }
-    rows.push(
-      row(cut.from, cut.to, "strip {cut.strip + 1}") + [landmark(design, pattern, cut.from)]
-    )
-  }
+  proved require band.is_accounted_for(design.length, design.hem)
 
   "Pattern {pattern.name}: weave {design.measure(band.totals.woven)}. "
     + "It repeats every {design.measure(pattern.repeat())}.\n"
-    + unicode.format_table(rows, [:left, :right, :right, :right])
+    + in_columns(rows_of(design, pattern, band))
     + "  {describe_totals(design, band.totals)}\n"
 }
 
 // The empty cell indents the table.
-fn row(from: Int, to: Int, purpose: Str) -> List<Text> {
-  ["", shown(from), shown(to), shown(to - from), purpose]
+fn in_columns(rows: [Row]) -> Text {
+  var cells: List<List<Text>> = [["", "From", "To", "Length", "Use", "Begins"]]
+  for row in rows {
+    var line: List<Text> = ["", row.from, row.to, row.length, row.purpose]
+    if not row.begins.is_empty() { line.push(row.begins) }
+    cells.push(line)
+  }
+
+  unicode.format_table(cells, [:left, :right, :right, :right])
+}
+
+spec fn Row.spans(self, from: Int, to: Int) -> Bool {
+  worth(@from) == from and worth(@to) == to and worth(@length) == to - from
+}
+
+spec fn Row.tells_of(self, design: Design, pattern: Pattern, cut: Cut) -> Bool {
+  @spans(cut.from, cut.to)
+    and @purpose == "strip {cut.strip + 1}"
+    and leads_to(@begins, design, pattern, cut.from)
+}
+
+// Where the weaver ends up if she measures off each row in turn. It's none if a row doesn't begin
+// where the last one ended, or isn't as long as it says.
+spec fn measured_off(rows: [Row]) -> Int? {
+  last = rows.last() else return 0
+  from = try measured_off(rows[..rows.size - 1])
+  to = try worth(last.to)
+  if from < to and last.spans(from, to) { to } else { none }
+}
+
+fn rows_of(design: Design, pattern: Pattern, band: Band) -> List<Row> {
+  proved require band.is_accounted_for(design.length, design.hem)
+  claim measured_off(result) == band.totals.woven
+
+  // Apart from waste, there's just a row for each cut.
+  claim every cut in band.cuts {
+    any row in result { row.tells_of(design, pattern, cut) }
+  }
+
+  claim result.count(row => row.purpose != "waste") == band.cuts.size
+
+  var rows = List<Row>()
+  for index, cut in band.cuts {
+    invariant measured_off(rows) == if index == 0 { 0 } else { band.cuts[index - 1].to }
+    invariant index == 0 or band.cuts[index - 1].to >= 0
+    invariant every done in band.cuts[..index] {
+      any row in rows { row.tells_of(design, pattern, done) }
+    }
+
+    invariant rows.count(row => row.purpose != "waste") == index
+
+    if cut.waste > 0 {
+      rows.push(Row.new(cut.from - cut.waste, cut.from, "waste", ""))
+    }
+
+    prove measured_off(rows) == cut.from
+    piece = Row.new(cut.from, cut.to, "strip {cut.strip + 1}", landmark(design, pattern, cut.from))
+    prove piece.tells_of(design, pattern, cut)
+    rows.push(piece)
+  }
+
+  rows
+}
+
+fn Row.new(from: Int, to: Int, purpose: Str, begins: Str) -> Row {
+  claim if 0 <= from <= to { result.spans(from, to) }
+  claim result.purpose == purpose and result.begins == begins
+
+  Row { from: shown(from), to: shown(to), length: shown(to - from), purpose, begins }
+}
+
+// Counting repeats and blocks as these words say brings the weaver to the mark.
+spec fn leads_to(words: [u8], design: Design, pattern: Pattern, mark: Int) -> Bool {
+  opaque
+  any location: Location {
+    pattern.is_at(location, mark) and names(words, design, pattern, location)
+  }
+}
+
+spec fn names(words: [u8], design: Design, pattern: Pattern, location: Location) -> Bool {
+  require location.block < pattern.blocks.size
+
+  Location { turn, block, depth } = location
+  name = pattern.blocks[block].name
+  if depth == 0 {
+    return words == "at {name} (repeat {turn + 1}, block {block + 1})"
+  }
+
+  any number: Text {
+    worth(number) == depth
+      and words == "{number} {design.unit} into {name} (repeat {turn + 1}, block {block + 1})"
+  }
 }
 
 // Says where a mark is by the blocks, which are easier to count than a long band is to measure.
 fn landmark(design: Design, pattern: Pattern, mark: Int) -> Text {
-  Location { turn, block, depth } = pattern.locate(mark)
+  claim leads_to(result, design, pattern, mark)
+
+  location = pattern.locate(mark)
+  Location { turn, block, depth } = location
   named = "{pattern.blocks[block].name} (repeat {turn + 1}, block {block + 1})"
-  if depth == 0 { "at {named}" } else { "{design.measure(depth)} into {named}" }
+  words = if depth == 0 { "at {named}" } else { "{design.measure(depth)} into {named}" }
+  prove names(words, design, pattern, location)
+  words
 }
 
 fn describe_totals(design: Design, totals: Totals) -> Text {

@@ -52,10 +52,21 @@ pub spec fn Pattern.woven_at(self, index: Int, turn: Int) -> Int {
   turn * @blocks.sum(block => block.length) + @blocks[..index].sum(block => block.length)
 }
 
+pub spec fn Pattern.is_at(self, location: Location, position: Int) -> Bool {
+  location.block < @blocks.size
+    and 0 <= location.depth < @blocks[location.block].length
+    and @woven_at(location.block, location.turn) + location.depth == position
+}
+
 pub fn Pattern.locate(self, position: Int) -> Location {
+  claim @is_at(result, position)
+
   repeat = @repeat()
   var depth = position.floor_mod(repeat), block: Size = 0
   while depth >= @blocks[block].length {
+    invariant block < @blocks.size and depth >= 0
+    invariant @blocks[..block].sum(each => each.length) + depth == position.floor_mod(repeat)
+
     depth -= @blocks[block].length
     block += 1
   }
