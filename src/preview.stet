@@ -49,13 +49,47 @@ pub fn draw(design: Design, marks: [Int], row_limit: Int = max_rows) -> Text {
   text
 }
 
+// Each strip is where the row says that it is, and stays in that block for the whole row.
+spec fn Row.is_true(self, design: Design, marks: [Int]) -> Bool {
+  @from < @to <= design.length and @strips.size == marks.size and every strip, location in @strips {
+    design.strips.get(strip) is some(index)
+      and design.patterns.get(index) is some(pattern)
+      and pattern.is_at(location, marks[strip] + design.hem + @from)
+      and location.depth + @to - @from <= pattern.blocks[location.block].length
+  }
+}
+
 fn top_rows(design: Design, marks: [Int], row_limit: Int) -> List<Row> {
+  require row_limit > 0
+  claim every row in result { row.is_true(design, marks) }
+
+  // The rows run from the top with no gap, and stop only at the bottom or the limit.
+  claim 0 < result.size <= row_limit
+  claim every index, row in result {
+    row.from == if index == 0 { 0 } else { result[index - 1].to }
+  }
+
+  claim result.size == row_limit or result[result.size - 1].to == design.length
+
   var rows = List<Row>(), from = 0
   var strips =
     List.filled_by(marks.size, strip => design.pattern_of(strip).locate(marks[strip] + design.hem))
   while from < design.length and rows.size < row_limit {
+    invariant from <= design.length
+      and from == if rows.size == 0 { 0 } else { rows[rows.size - 1].to }
+    invariant strips.size == marks.size and every strip, location in strips {
+      strip < design.strips.size
+        and design.strips[strip] < design.patterns.size
+        and design.pattern_of(strip).is_at(location, marks[strip] + design.hem + from)
+    }
+
     var height = design.length - from
     for strip, location in strips {
+      invariant 0 < height <= design.length - from
+      invariant every done in 0..strip {
+        strips[done].depth + height <= design.pattern_of(done).blocks[strips[done].block].length
+      }
+
       height = min(height, design.pattern_of(strip).blocks[location.block].length - location.depth)
     }
 
@@ -70,6 +104,14 @@ fn top_rows(design: Design, marks: [Int], row_limit: Int) -> List<Row> {
 
 // Goes on along the band, at most to the end of the block.
 fn advanced(pattern: Pattern, location: Location, distance: Int) -> Location {
+  require location.block < pattern.blocks.size
+  claim if 0 <= location.depth + distance <= pattern.blocks[location.block].length {
+    pattern.is_at(
+      result,
+      pattern.woven_at(location.block, location.turn) + location.depth + distance,
+    )
+  }
+
   Location { turn, block, depth } = location
   if depth + distance < pattern.blocks[block].length {
     Location { turn, block, depth: depth + distance }
