@@ -10,6 +10,10 @@ type Row { from: Text, to: Text, length: Text, purpose: Text, begins: Text }
 
 pub fn describe(design: Design, plan: Plan) -> Text {
   proved require every band in plan.bands { band.is_accounted_for(design.length, design.hem) }
+  require plan.bands.size == design.patterns.size
+  claim every index, band in plan.bands {
+    band.cuts.is_empty() or result.contains(describe_band(design, design.patterns[index], band))
+  }
 
   var text = "Cut {design.strips.size.with_noun("piece")} of {design.measure(design.cut_length())}"
   if design.hem > 0 {
@@ -18,13 +22,22 @@ pub fn describe(design: Design, plan: Plan) -> Text {
 
   text.add(".\nBegin each pattern with its first block, and measure the marks from there.\n")
   for index, band in plan.bands {
+    invariant every done in 0..index {
+      plan.bands[done].cuts.is_empty()
+        or text.contains(describe_band(design, design.patterns[done], plan.bands[done]))
+    }
+
     if not band.cuts.is_empty() {
-      text.add("\n{describe_band(design, design.patterns[index], band)}")
+      text.add("\n")
+      text.add(describe_band(design, design.patterns[index], band))
     }
   }
 
-  text.add("\nIn all: {describe_totals(design, plan.totals())}\n")
-  text
+  text + conclusion(design, plan)
+}
+
+fn conclusion(design: Design, plan: Plan) -> Text {
+  "\nIn all: {describe_totals(design, plan.totals())}\n"
     + if plan.is_least {
       "No other way to cut needs less weaving.\n"
     } else {
@@ -34,6 +47,10 @@ pub fn describe(design: Design, plan: Plan) -> Text {
 
 fn describe_band(design: Design, pattern: Pattern, band: Band) -> Text {
   proved require band.is_accounted_for(design.length, design.hem)
+  claim result.starts_with(
+    "Pattern {pattern.name}: weave {shown(band.totals.woven)} {design.unit}."
+  )
+  claim result.contains(in_columns(rows_of(design, pattern, band)))
 
   "Pattern {pattern.name}: weave {design.measure(band.totals.woven)}. "
     + "It repeats every {design.measure(pattern.repeat())}.\n"

@@ -40,6 +40,14 @@ fn read_design(file: cli.FileOrDash) -> Design {
 }
 
 fn answer(design: Design) -> (Exit, Text) {
+  // The page is that of the plan that was inspected.
+  claim match plan.make(design) {
+    some(made) => result.0 == :planned
+      and result.1.starts_with(cutting_list.describe(design, made))
+      and result.1.ends_with(preview.draw(design, made.marks))
+    none => result.0 == :conflict
+  }
+
   made = plan.make(design)
     else return (
       :conflict,
@@ -54,6 +62,10 @@ fn report_error(exit: Exit, message: Str) -> u8 {
 }
 
 fn main() -> u8 {
+  claim every read_design(_) returned design {
+    result == Exit.lost_output.code or io.printed() == answer(design).1.bytes
+  }
+
   options = cli.read<Options>("kente") catch e { return cli.report(e) }
   design = read_design(options.design) catch e {
     return match e {
