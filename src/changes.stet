@@ -29,6 +29,20 @@ pub fn apply(design: Design, changes: [Change]) -> Design {
   require every change in changes { may_become(change.original(design), change.length) }
   claim is_faithful(design.patterns, result.patterns)
   claim result == Design { ..design, patterns: result.patterns }
+  claim if changes.is_empty() { result == design }
+
+  // A block has the length that a change gives it, or its own if none does.
+  claim every p, pattern in result.patterns {
+    every b, block in pattern.blocks {
+      if changes.any(change => change.pattern == p and change.block == b) {
+        changes.any(
+          change => change.pattern == p and change.block == b and change.length == block.length
+        )
+      } else {
+        block.length == design.patterns[p].blocks[b].length
+      }
+    }
+  }
 
   var patterns = design.patterns
   for change in changes {

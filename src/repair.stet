@@ -37,6 +37,8 @@ fn goes_first(a: Trial, b: Trial) -> Bool { a.rank < b.rank }
 
 // If changing one block is enough, this finds the smallest such change.
 pub fn settle(design: Design, step: Length, trial_limit: Int) -> Remedy {
+  claim if result is :settled(found) and settles(design, found) returns is_settled { is_settled }
+
   if has_rigid_conflict(design) { return :impossible }
   searched = search(design, step, trial_limit)
   if searched is not :gave_up { return searched }
@@ -51,6 +53,8 @@ fn settles(design: Design, proposed: [Change]) -> Bool {
 }
 
 fn search(design: Design, step: Length, trial_limit: Int) -> Remedy {
+  claim if result is :settled(found) and settles(design, found) returns is_settled { is_settled }
+
   :stuck(first_impasse) = solver.solve(design) else return :settled([])
   var tried = Set<List<Change>>(), queue = Heap<Trial>()
   queue.push(Trial { changes: [], impasse: first_impasse, rank: (0, 0, 0) }, goes_first)
@@ -123,6 +127,8 @@ fn changes_by(design: Design, edit blocks: List<Change>, distance: Int) -> List<
 
 // A change that settled one conflict may have been made unnecessary by a later one.
 fn without_needless(design: Design, settling: [Change]) -> List<Change> {
+  claim result == settling or settles(design, result)
+
   for change in settling {
     others = settling.filter(each => each != change)
     if settles(design, others) { return without_needless(design, others) }

@@ -5,10 +5,23 @@ pub data Span { from: Int, to: Int } where from < to
 
 pub fn Span.shifted(self, by: Int) -> Span { Span { from: @from + by, to: @to + by } }
 
+pub spec fn covers(spans: [Span], number: Int) -> Bool {
+  any span in spans { span.from <= number < span.to }
+}
+
 // The numbers that are in any of these spans, which may overlap and come in any order.
 pub fn merged(spans: [Span]) -> List<Span> {
+  claim every number: Int { covers(result, number) == covers(spans, number) }
+
   var joined = List<Span>()
-  for span in spans.sorted_by(each => each.from) {
+  in_order = spans.sorted_by(each => each.from)
+  prove every number: Int { covers(in_order, number) == covers(spans, number) }
+  for index, span in in_order {
+    invariant every number: Int { covers(joined, number) == covers(in_order[..index], number) }
+    invariant if joined.last() is some(last) {
+      every later in index..in_order.size { last.from <= in_order[later].from }
+    }
+
     if joined.last() is some(last) and span.from <= last.to {
       joined[joined.size - 1] = Span { from: last.from, to: max(last.to, span.to) }
     } else {
@@ -20,6 +33,10 @@ pub fn merged(spans: [Span]) -> List<Span> {
 }
 
 pub fn intersection(first: [Span], second: [Span]) -> List<Span> {
+  claim every number: Int {
+    covers(result, number) == (covers(first, number) and covers(second, number))
+  }
+
   var shared = List<Span>()
   for a in first {
     for b in second {
@@ -32,6 +49,10 @@ pub fn intersection(first: [Span], second: [Span]) -> List<Span> {
 }
 
 pub fn without(spans: [Span], hole: Span) -> List<Span> {
+  claim every number: Int {
+    covers(result, number) == (covers(spans, number) and not (hole.from <= number < hole.to))
+  }
+
   var left = List<Span>()
   for span in spans {
     if span.from < hole.from {
