@@ -104,19 +104,13 @@ fn rows_of(design: Design, pattern: Pattern, band: Band) -> List<Row> {
   for index, cut in band.cuts {
     invariant measured_off(rows) == if index == 0 { 0 } else { band.cuts[index - 1].to }
     invariant index == 0 or band.cuts[index - 1].to >= 0
-    invariant every done in band.cuts[..index] {
-      any row in rows { row.tells_of(design, pattern, done) }
-    }
-
     invariant rows.count(row => row.purpose != "waste") == index
 
     if cut.waste > 0 {
       rows.push(Row.new(cut.from - cut.waste, cut.from, "waste", ""))
     }
 
-    prove measured_off(rows) == cut.from
     piece = Row.new(cut.from, cut.to, "strip {cut.strip + 1}", landmark(design, pattern, cut.from))
-    prove piece.tells_of(design, pattern, cut)
     rows.push(piece)
   }
 
@@ -157,12 +151,9 @@ spec fn names(words: [u8], design: Design, pattern: Pattern, location: Location)
 fn landmark(design: Design, pattern: Pattern, mark: Int) -> Text {
   claim leads_to(result, design, pattern, mark)
 
-  location = pattern.locate(mark)
-  Location { turn, block, depth } = location
+  Location { turn, block, depth } = pattern.locate(mark)
   named = "{pattern.blocks[block].name} (repeat {turn + 1}, block {block + 1})"
-  words = if depth == 0 { "at {named}" } else { "{design.measure(depth)} into {named}" }
-  prove names(words, design, pattern, location)
-  words
+  if depth == 0 { "at {named}" } else { "{design.measure(depth)} into {named}" }
 }
 
 fn describe_totals(design: Design, totals: Totals) -> Text {

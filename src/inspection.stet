@@ -103,6 +103,8 @@ fn is_block_met(alignment: Alignment, leading: Sewn, following: Sewn, index: Siz
   to_partner = alignment.leader.point.depth(length) - leading.top + following.top + alignment.offset
   first_turn = (leading.top - begins - length).floor_div(repeat) + 1
   end_turn = (leading.bottom - 1 - begins).floor_div(repeat) + 1
+
+  // These are just the turns at which the block shows.
   prove every turn: Int {
     at = leading.pattern.woven_at(index, turn)
     (leading.top < at + length and at < leading.bottom) == (first_turn <= turn < end_turn)
@@ -139,12 +141,10 @@ fn Sewn.shows_middle(self, index: Size) -> Bool {
   middle = @pattern.begins(index) + @pattern.blocks[index].length / 2
   repeat = @pattern.repeat()
   highest = @top + (middle - @top).floor_mod(repeat)
+
+  // This is the first turn whose middle isn't above the cloth, so if any is on it, this one is.
   spec first = Turns { count: -(middle - @top).floor_div(repeat) }
   prove point_at(@pattern, index, first.count, :middle) == highest
-  prove @has_middle_at(index, first) == (highest <= @bottom)
-  prove every turns: Turns {
-    if @has_middle_at(index, turns) { turns.count >= first.count }
-  }
 
   highest <= @bottom
 }
@@ -182,19 +182,5 @@ proof fn meets_for_ever(
 
   if turn >= first + period {
     meets_for_ever(alignment, leading, following, index, first, period, turn - period)
-    level = point_at(leading.pattern, index, turn - period, alignment.leader.point) - leading.top
-    distance = period * leading.pattern.blocks.sum(block => block.length)
-    place_comes_again(
-      following.pattern,
-      alignment.partner,
-      following.top + level + alignment.offset,
-      distance,
-    )
   }
-}
-
-proof fn place_comes_again(pattern: Pattern, place: Place, position: Int, distance: Int) {
-  require has_place_at(pattern, place, position)
-  require distance % pattern.blocks.sum(block => block.length) == 0
-  claim has_place_at(pattern, place, position + distance)
 }

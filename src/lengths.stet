@@ -44,10 +44,8 @@ fn unsigned(ticks: Int) -> Text {
   whole = ticks / ticks_per_unit
   var fraction = ticks % ticks_per_unit, places = 5
   proof number_reads_back(whole, 0)
-  proof cut_join(decimal(whole), '.', [])
   if fraction == 0 { return "{whole}" }
   while places > 1 and fraction % 10 == 0 {
-    invariant 1 <= places <= 5 and fraction >= 0
     invariant fraction * 10.power(5 - places) == ticks % ticks_per_unit
     invariant decimal(fraction).size <= places
 

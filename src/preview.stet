@@ -19,7 +19,7 @@ pub fn draw(design: Design, marks: [Int], row_limit: Int = max_rows) -> Text {
   rows = top_rows(design, marks, min(row_limit, max_cells.ceil_div(marks.size)))
   bottom = rows[rows.size - 1].to
   keys = keys_of(design, rows)
-  margin = (rows.map(row => shown(row.to).size)).max() else panic("the cloth has a row")
+  margin = rows.map(row => shown(row.to).size).max() else panic("the cloth has a row")
   width = max(3, max("{marks.size}".size, letters(keys.size).size))
   var text =
     "The finished cloth, in {design.unit} from the top. A letter marks where a block begins.\n"
@@ -75,8 +75,6 @@ fn top_rows(design: Design, marks: [Int], row_limit: Int) -> List<Row> {
   var strips =
     List.filled_by(marks.size, strip => design.pattern_of(strip).locate(marks[strip] + design.hem))
   while from < design.length and rows.size < row_limit {
-    invariant from <= design.length
-      and from == if rows.size == 0 { 0 } else { rows[rows.size - 1].to }
     invariant strips.size == marks.size and every strip, location in strips {
       strip < design.strips.size
         and design.strips[strip] < design.patterns.size

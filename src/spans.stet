@@ -15,7 +15,6 @@ pub fn merged(spans: [Span]) -> List<Span> {
 
   var joined = List<Span>()
   in_order = spans.sorted_by(each => each.from)
-  prove every number: Int { covers(in_order, number) == covers(spans, number) }
   for index, span in in_order {
     invariant every number: Int { covers(joined, number) == covers(in_order[..index], number) }
     invariant if joined.last() is some(last) {
