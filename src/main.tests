@@ -133,6 +133,17 @@ test "every page is true of its design" (seed: u64) {
   }
 }
 
+test "the page says that no way needs less weaving just when that's known" (seed: u64) {
+  var rng = random.new(seed)
+  design = model.small_design(edit rng)
+  made = plan.make(design) else return
+  expect answer(design).1.contains("No other way to cut needs less weaving.") == made.is_least
+  if made.is_least {
+    least = model.all_layouts(design).map(starts => model.least_weaving(design, starts)).min()
+    expect least == made.totals().woven
+  }
+}
+
 test "the longest cloth of the shortest blocks gets its marks" with scenarios {
   with_tool(() => {
     result = run_command("-", input: "length 1000000\npattern p\nblock a 0.0001\nstrips p")

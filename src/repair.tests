@@ -1,5 +1,6 @@
 import random
 import ./model
+import ./reader
 
 // Every design that the model's adjustable blocks allow, with how much each block was changed by.
 fn variations(design: Design) -> List<(Design, List<Int>)> {
@@ -43,4 +44,23 @@ test "settles whatever can be settled, by the smallest single change if there is
       expect singles.has((changed, [smallest]))
     }
   }
+}
+
+test "changes that aren't needed are left out" {
+  design = reader.read_design("""
+    length 100
+    pattern gold
+      block a 10
+    pattern green
+      block a 11 adjustable 10 to 12
+    pattern red
+      block a 7 adjustable 5 to 9
+      block b 7 adjustable 5 to 9
+    strips gold green red
+    align 1 a with 2 a
+    """)
+  needed = Change { pattern: 1, block: 0, length: 1_000_000 }
+  var proposed = List.filled_by(2, block => Change { pattern: 2, block, length: 800_000 })
+  proposed.insert(each(0..3), needed)
+  expect without_needless(design, proposed) == [needed]
 }
