@@ -41,12 +41,11 @@ fn read_design(file: cli.FileOrDash) -> Design {
 
 fn answer(design: Design) -> (Exit, Text) {
   // The page is that of the plan that was inspected.
-  claim match plan.make(design) {
-    some(made) => result.0 == :planned
-      and result.1.starts_with(cutting_list.describe(design, made))
-      and result.1.ends_with(preview.draw(design, made.marks))
-    none => result.0 == :conflict
+  claim if plan.make(design) returns some(made) {
+    result.0 == :planned and result.1 == page_for(design, made)
   }
+
+  claim if plan.make(design) returns none { result.0 == :conflict }
 
   made = plan.make(design)
     else return (
@@ -54,7 +53,15 @@ fn answer(design: Design) -> (Exit, Text) {
       conflicts.describe(design, conflicts.find(design)) + advice.advise(design),
     )
 
-  (:planned, "{cutting_list.describe(design, made)}\n{preview.draw(design, made.marks)}")
+  (:planned, page_for(design, made))
+}
+
+fn page_for(design: Design, made: plan.Plan) -> Text {
+  proved require every band in made.bands { band.is_accounted_for(design.length, design.hem) }
+  claim result.starts_with(cutting_list.describe(design, made))
+  claim result.ends_with(preview.draw(design, made.marks))
+
+  "{cutting_list.describe(design, made)}\n{preview.draw(design, made.marks)}"
 }
 
 fn report_error(exit: Exit, message: Str) -> u8 {
@@ -62,8 +69,10 @@ fn report_error(exit: Exit, message: Str) -> u8 {
 }
 
 fn main() -> u8 {
-  claim every read_design(_) returned design {
-    result == Exit.lost_output.code or io.printed() == answer(design).1.bytes
+  // A design that's read is answered, and that answer is printed whole unless the code says not.
+  claim after read_design(_) returned design { answer(design) returned _ }
+  claim every answer(_) returned given {
+    result == Exit.lost_output.code or (result == given.0.code and io.printed() == given.1.bytes)
   }
 
   options = cli.read<Options>("kente") catch e { return cli.report(e) }
