@@ -3,14 +3,16 @@
 ## Open questions
 - **Does an alignment go both ways?** We took it as one way. "A with B" means that every A meets a B, and there may be other Bs between them. That lets a long repeat sit beside one of half its length. To have both ways, she writes both.
 - **Where does weaving begin?** We took it to begin with the first block that she entered, and to stop at the last cut. Anything before the first cut counts as waste. Loom waste and shrinkage aren't counted.
+- **Should an alignment between wildly different repeats be refused?** We accept it, since the spec gives no limit. But the solver lists each way that the long repeat can meet the short one, so a repeat of 1000000 that's aligned with one of 0.0001 runs out of memory, and prints no marks.
 
 ## What must always hold
-1. Every alignment that I asked for holds from the top of the cloth to the bottom.
+1. Every alignment that I asked for holds from the top of the cloth to the bottom, and never by leaving its block off the cloth.
 2. My pieces, hems and waste add up to exactly the length that I weave.
 3. Each strip of my cloth gets one piece, of the full length and the right pattern, and no two pieces overlap.
 4. My motifs are never reordered.
 5. A block's length changes only if I marked it adjustable, and only within the range that I gave.
 6. I'm told of a conflict only if there really is no way to cut, and a change that I'm offered really settles it.
+7. The page that I cut by is true: its marks, its Begins column and its preview are those of the plan.
 
 ## Other rules
 - An alignment covers every A that shows on the finished cloth, even in part, but none that's wholly inside a hem. Near an end, the B that it meets may lie beyond the cut.

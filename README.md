@@ -74,18 +74,33 @@ It exits with 0 for a plan, 1 for a conflict, 2 for a design that can't be read,
 
 Names are single words, and capitals don't matter. Numbers go up to 1000000, with up to four decimal places, and nothing is rounded. `#` begins a comment. NOTES.md has the finer rules.
 
+The preview stops after 10,000 rows of blocks, or fewer on a cloth of over 100 strips, and then says how much it drew.
+
+One kind of design is too much for the solver: a block that's aligned with a pattern whose repeat is vastly shorter than its own. At a million to one, each such seam takes about a second and 300 MB, and far beyond that memory runs out. At a thousand to one, the search for a change can be very slow.
+
 ## How sure it is
 
-**Proved**, of the plan before it's put into words:
-- Pieces, hems and waste add up to exactly the length woven, for each pattern and in all. Every piece has its full length, and none overlaps another.
-- Applying an offered change keeps your blocks in their order, and alters only adjustable ones, within their ranges. That each offered change is such a one is checked on every run.
+The proofs cover each run that ends with an answer. It isn't proved that every run does. They begin with the design as it was read.
 
-**Checked on every run**, so that the program stops and prints no plan if either is wrong:
-- Every alignment holds along the whole cloth, at the cutting marks. It's proved that this check misses no block.
-- Each strip has exactly one piece, from its own pattern.
+**Proved:**
+- Pieces, hems and waste add up to exactly the length woven, for each pattern and in all. Every piece has its full length, and none overlaps another. The printed lines that give these sums are only tested.
+- The From, To and Length in a pattern's table are exactly those of its cuts, and each cut has one row, which names its strip. The rows run from 0 to the length that you're told to weave, with no gap or overlap.
+- Counting repeats and blocks as the Begins column says brings you to that row's mark.
+- The page has the table of every pattern that's cut, and is printed whole unless the exit code says otherwise. Setting a table's cells in columns, under their headings, is only tested.
+- The preview is drawn from rows that have the blocks that really lie there, from the top of the cloth to its bottom or the limit on rows. Turning those into letters, levels and a legend is only tested.
+- Applying an offered change keeps your blocks in their order, and alters only adjustable ones, within their ranges.
 
-**Only tested**, mostly against a slow model that tries everything on small designs:
-- A conflict is reported only if there's no way to cut, and names no alignment needlessly.
+**Checked on every run**, so that the program stops and prints no answer if one is wrong:
+- Every alignment holds along the whole cloth, at the cutting marks, and the middle of one of its blocks is on the cloth. It's proved that no plan skips this check, and that the check accepts exactly that.
+- Each strip has exactly one piece, from its own pattern, and at the mark where its alignments were checked. It's proved that no plan skips this check either.
+- An offered change names only adjustable blocks, within their ranges, and gives a plan that passes both checks above.
+
+**Only tested**, against a slow model that tries everything on small designs:
+- A conflict is reported only if there's no way to cut, and names no alignment needlessly. Designs of up to 12 strips that are known to be workable are tried too.
 - No other order of the same pieces wastes less, and "No other way to cut needs less weaving" is true when it's printed.
-- A change is found if there is one, unless the output says that the search gave up.
-- Reading the design, the wording of the output, and the preview.
+- A change is found if there is one, unless the output says that the search gave up, and each part of it is needed.
+
+**Only tested**, by typing generated designs and reading back what's printed:
+- The design is read as it was typed.
+- Cutting by the page gives the cloth that was asked for, its sums are right, and the preview shows that cloth. How tall the preview draws a block is tried on one design.
+- A conflict's lines say what was asked for, and making the change as it's printed settles it.
