@@ -57,3 +57,16 @@ test "an alignment isn't met by leaving its block off the cloth, though that wou
   // The motif's middle is 52 along the band, and comes at the very bottom of the cloth.
   expect make(design)?.marks is some([4_000_000, 0])
 }
+
+test "two strips of one pattern line up, though a block is far longer than the cloth" {
+  design = reader.read_design("""
+    length 120
+    pattern gold
+      block motif 20
+      block plain 300
+    strips gold gold
+    align 1 motif with 2 motif
+    align 1 plain with 2 plain
+    """)
+  expect make(design)?.marks is some([0, 32_000_000] | [32_000_000, 0])
+}
