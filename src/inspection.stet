@@ -66,17 +66,20 @@ pub spec fn holds(alignment: Alignment, leading: Sewn, following: Sewn) -> Bool 
 // A number of turns, which unlike an Int has no limit.
 spec data Turns { count: Int }
 
-spec fn Sewn.has_middle_at(self, index: Int, turns: Turns) -> Bool {
+// Half of the block is on the cloth, or it fills half of the cloth.
+spec fn Sewn.has_in_view(self, index: Int, turns: Turns) -> Bool {
   require 0 <= index < @pattern.blocks.size
 
-  @top <= point_at(@pattern, index, turns.count, :middle) <= @bottom
+  begins = @pattern.woven_at(index, turns.count)
+  length = @pattern.blocks[index].length
+  showing = min(begins + length, @bottom) - max(begins, @top)
+  2 * showing >= length or 2 * showing >= @bottom - @top
 }
 
-// The middle of some leader is on the cloth. An alignment would hold trivially if none showed.
+// Some leader is in view. An alignment would hold trivially if none showed.
 pub spec fn is_seen(alignment: Alignment, leading: Sewn) -> Bool {
   any index, block in leading.pattern.blocks {
-    block.name == alignment.leader.block
-      and any turns: Turns { leading.has_middle_at(index, turns) }
+    block.name == alignment.leader.block and any turns: Turns { leading.has_in_view(index, turns) }
   }
 }
 
@@ -136,7 +139,7 @@ fn is_block_met(alignment: Alignment, leading: Sewn, following: Sewn, index: Siz
 
 fn Sewn.shows_middle(self, index: Size) -> Bool {
   require index < @pattern.blocks.size
-  claim result == any turns: Turns { @has_middle_at(index, turns) }
+  claim result == any turns: Turns { @has_in_view(index, turns) }
 
   middle = @pattern.begins(index) + @pattern.blocks[index].length / 2
   repeat = @pattern.repeat()

@@ -129,6 +129,12 @@ fn Laid.level(self, point: Point) -> Int {
   }
 }
 
+// Half of the block is on the cloth, or it fills half of the cloth.
+fn Laid.is_in_view(self, cloth_length: Int) -> Bool {
+  showing = min(@to, cloth_length) - max(@from, 0)
+  2 * showing >= @to - @from or 2 * showing >= cloth_length
+}
+
 pub fn lines_up(design: Design, alignment: Alignment, marks: [Int]) -> Bool {
   Alignment { leader, partner, offset, .. } = alignment
   showing = laid_blocks(design, leader.strip, marks[leader.strip])
@@ -139,7 +145,7 @@ pub fn lines_up(design: Design, alignment: Alignment, marks: [Int]) -> Bool {
   levels = laid_blocks(design, partner.strip, marks[partner.strip], margin)
     .filter(laid => laid.name == partner.block)
     .map(laid => laid.level(partner.point))
-  showing.any(laid => 0 <= laid.level(:middle) <= design.length)
+  showing.any(laid => laid.is_in_view(design.length))
     and showing.all(laid => levels.has(laid.level(leader.point) + offset))
 }
 
