@@ -16,7 +16,7 @@
 
 ## Other rules
 - An alignment covers every A that shows on the finished cloth, even in part, but none that's wholly inside a hem. Near an end, the B that it meets may lie beyond the cut.
-- An alignment can't be met by leaving its block off the cloth: the middle of at least one A has to be on it.
+- An alignment can't be met by leaving its block off the cloth: at least one A has to be *in view*, which means that half of it is on the cloth, or that it fills half of the cloth.
 - The top of the cloth falls wherever saves weaving, which may be partway through a block.
 - Pieces are never turned upside down, since that would reverse the motifs.
 - If the starting points can be chosen in very many ways, or some neighbors have no alignment, not all choices are tried. The output then says that the weaving is the least found.

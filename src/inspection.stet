@@ -5,7 +5,7 @@
 import ./design { Alignment, Design, Pattern, Place, Point }
 
 // A piece as it's sewn in. The finished cloth shows its band from `top` to `bottom`.
-pub data Sewn { pattern: Pattern, top: Int, bottom: Int }
+pub data Sewn { pattern: Pattern, top: Int, bottom: Int } where top < bottom
 
 pub fn sewn(design: Design, strip: Size, mark: Int) -> Sewn {
   // All of the piece shows, but for a hem at each end.
@@ -137,32 +137,33 @@ fn is_block_met(alignment: Alignment, leading: Sewn, following: Sewn, index: Siz
   true
 }
 
-fn Sewn.shows_middle(self, index: Size) -> Bool {
+fn Sewn.shows_enough(self, index: Size) -> Bool {
   require index < @pattern.blocks.size
   claim result == any turns: Turns { @has_in_view(index, turns) }
 
-  middle = @pattern.begins(index) + @pattern.blocks[index].length / 2
+  (begins, length) = (@pattern.begins(index), @pattern.blocks[index].length)
+  enough = min(length, @bottom - @top).ceil_div(2)
   repeat = @pattern.repeat()
-  highest = @top + (middle - @top).floor_mod(repeat)
 
-  // This is the first turn whose middle isn't above the cloth, so if any is on it, this one is.
-  spec first = Turns { count: -(middle - @top).floor_div(repeat) }
-  prove point_at(@pattern, index, first.count, :middle) == highest
+  // This is the first turn that reaches far enough down the cloth, so if any is in view, it is.
+  turn = (@top + enough - begins - length).ceil_div(repeat)
+  spec first = Turns { count: turn }
+  prove @has_in_view(index, first) == (turn * repeat + begins + enough <= @bottom)
 
-  highest <= @bottom
+  turn * repeat + begins + enough <= @bottom
 }
 
 pub fn is_met(alignment: Alignment, leading: Sewn, following: Sewn) -> Bool {
   claim result == (holds(alignment, leading, following) and is_seen(alignment, leading))
 
-  var shows_a_middle = false
+  var is_in_view = false
   for index, block in leading.pattern.blocks {
     if block.name != alignment.leader.block { continue }
     if not is_block_met(alignment, leading, following, index) { return false }
-    if leading.shows_middle(index) { shows_a_middle = true }
+    if leading.shows_enough(index) { is_in_view = true }
   }
 
-  shows_a_middle
+  is_in_view
 }
 
 // If `period` turns of the leader are whole repeats of the partner, one period speaks for all.

@@ -68,5 +68,5 @@ test "two strips of one pattern line up, though a block is far longer than the c
     align 1 motif with 2 motif
     align 1 plain with 2 plain
     """)
-  expect make(design)?.marks is some([0, 32_000_000] | [32_000_000, 0])
+  expect make(design)?.marks is some([0, 32_000_000])
 }

@@ -100,12 +100,12 @@ fn shifts(design: Design, alignment: Alignment) -> List<Int> {
   found.keys()
 }
 
-// The point of each block, the first two times that its middle is past the hem. A piece may start
-// too late to show the first of them.
+// The point of each block, the first two times that it reaches past the hem. A piece may start too
+// late to show the first of them.
 fn Marked.first_points(self, hem: Int) -> List<Int> {
   var points = List<Int>()
   for block in @blocks {
-    turn = (hem - block.begins - block.length / 2).ceil_div(@repeat)
+    turn = (hem - block.begins - block.length).floor_div(@repeat) + 1
     points.extend([turn * @repeat + block.point, (turn + 1) * @repeat + block.point])
   }
 
@@ -138,7 +138,7 @@ fn narrow(edit links: List<Link>, design: Design, alignment: Alignment) {
   links.retain(link => not link.starts.is_empty())
 }
 
-// The starts that put the middle of some leader on the cloth, and no part of any that's unmet.
+// The starts that put some leader in view, and show no part of any that's unmet.
 fn leader_starts(leaders: Marked, hem: Int, length: Int, is_met: fn(Int) -> Bool) -> List<Span> {
   var unspoiled: List<Span> = [Span { from: 0, to: leaders.repeat }], seen = List<Span>()
   for turn in hem / leaders.repeat..(hem + length) / leaders.repeat + 2 {
@@ -146,8 +146,7 @@ fn leader_starts(leaders: Marked, hem: Int, length: Int, is_met: fn(Int) -> Bool
       // With this start, the block begins at the very top of the cloth.
       at_top = turn * leaders.repeat + block.begins - hem
       if is_met(turn * leaders.repeat + block.point) {
-        middle_at_top = at_top + block.length / 2
-        seen.push(Span { from: middle_at_top - length, to: middle_at_top + 1 })
+        seen.push(in_view(block, length).shifted(at_top))
       } else {
         showing = Span { from: at_top - length + 1, to: at_top + block.length }
         unspoiled = spans.without(unspoiled, showing)
@@ -157,4 +156,11 @@ fn leader_starts(leaders: Marked, hem: Int, length: Int, is_met: fn(Int) -> Bool
   }
 
   spans.intersection(unspoiled, spans.merged(seen))
+}
+
+// Where the top of the cloth may be, measured from the block's beginning, for half of the block to
+// show or for it to fill half of the cloth.
+fn in_view(block: MarkedBlock, cloth_length: Int) -> Span {
+  enough = min(block.length, cloth_length).ceil_div(2)
+  Span { from: enough - cloth_length, to: block.length - enough + 1 }
 }
