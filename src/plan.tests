@@ -70,3 +70,21 @@ test "two strips of one pattern line up, though a block is far longer than the c
     """)
   expect make(design)?.marks is some([0, 32_000_000])
 }
+
+test "an alignment isn't met by leaving its partner off the cloth, though that would save weaving" {
+  design = reader.read_design("""
+    length 120
+    hem 2
+    pattern gold
+      block plain 150
+      block motif 20
+    pattern green
+      block plain 150
+      block star 8
+    strips gold green
+    align 1 motif end with 2 star start
+    """)
+
+  // The star's middle is 154 along its band, and comes at the very bottom of the cloth.
+  expect make(design)?.marks is some([5_200_000, 3_200_000])
+}
