@@ -66,20 +66,57 @@ pub spec fn holds(alignment: Alignment, leading: Sewn, following: Sewn) -> Bool 
 // A number of turns, which unlike an Int has no limit.
 spec data Turns { count: Int }
 
-// Half of the block is on the cloth, or it fills half of the cloth.
-spec fn Sewn.has_in_view(self, index: Int, turns: Turns) -> Bool {
-  require 0 <= index < @pattern.blocks.size
-
-  begins = @pattern.woven_at(index, turns.count)
-  length = @pattern.blocks[index].length
+// Half of the block that begins here is on the cloth, or it fills half of the cloth.
+spec fn Sewn.has_in_view(self, begins: Int, length: Int) -> Bool {
   showing = min(begins + length, @bottom) - max(begins, @top)
   2 * showing >= length or 2 * showing >= @bottom - @top
 }
 
-// Some leader is in view. An alignment would hold trivially if none showed.
-pub spec fn is_seen(alignment: Alignment, leading: Sewn) -> Bool {
-  any index, block in leading.pattern.blocks {
-    block.name == alignment.leader.block and any turns: Turns { leading.has_in_view(index, turns) }
+// A leader and a partner, each by its place in its pattern.
+data Pair { leader: Size, partner: Size }
+
+// How far this turn of the leader is from meeting the partner's first turn.
+spec fn Pair.gap(self, alignment: Alignment, leading: Sewn, following: Sewn, turn: Int) -> Int {
+  require @leader < leading.pattern.blocks.size, @partner < following.pattern.blocks.size
+
+  level = point_at(leading.pattern, @leader, turn, alignment.leader.point) - leading.top
+  following.top
+    + level
+    + alignment.offset
+    - point_at(following.pattern, @partner, 0, alignment.partner.point)
+}
+
+// At this turn of the leader the two blocks meet, and both are in view.
+spec fn Pair.is_seen_at(
+  self,
+  alignment: Alignment,
+  leading: Sewn,
+  following: Sewn,
+  turns: Turns,
+) -> Bool {
+  require @leader < leading.pattern.blocks.size, @partner < following.pattern.blocks.size
+
+  gap = @gap(alignment, leading, following, turns.count)
+  gap % following.pattern.blocks.sum(block => block.length) == 0
+    and leading.has_in_view(
+      leading.pattern.woven_at(@leader, turns.count),
+      leading.pattern.blocks[@leader].length,
+    )
+    and following.has_in_view(
+      following.pattern.woven_at(@partner, 0) + gap,
+      following.pattern.blocks[@partner].length,
+    )
+}
+
+// Some leader is in view, and so is the partner that it meets. Without that, an alignment could
+// hold on a cloth where nothing is seen to line up.
+pub spec fn is_seen(alignment: Alignment, leading: Sewn, following: Sewn) -> Bool {
+  any leader, block in leading.pattern.blocks {
+    block.name == alignment.leader.block and any partner, other in following.pattern.blocks {
+      other.name == alignment.partner.block and any turns: Turns {
+        Pair { leader, partner }.is_seen_at(alignment, leading, following, turns)
+      }
+    }
   }
 }
 
@@ -139,7 +176,9 @@ fn is_block_met(alignment: Alignment, leading: Sewn, following: Sewn, index: Siz
 
 fn Sewn.shows_enough(self, index: Size) -> Bool {
   require index < @pattern.blocks.size
-  claim result == any turns: Turns { @has_in_view(index, turns) }
+  claim result == any turns: Turns {
+    @has_in_view(@pattern.woven_at(index, turns.count), @pattern.blocks[index].length)
+  }
 
   (begins, length) = (@pattern.begins(index), @pattern.blocks[index].length)
   enough = min(length, @bottom - @top).ceil_div(2)
@@ -148,13 +187,14 @@ fn Sewn.shows_enough(self, index: Size) -> Bool {
   // This is the first turn that reaches far enough down the cloth, so if any is in view, it is.
   turn = (@top + enough - begins - length).ceil_div(repeat)
   spec first = Turns { count: turn }
-  prove @has_in_view(index, first) == (turn * repeat + begins + enough <= @bottom)
+  prove @has_in_view(@pattern.woven_at(index, first.count), length)
+    == (turn * repeat + begins + enough <= @bottom)
 
   turn * repeat + begins + enough <= @bottom
 }
 
 pub fn is_met(alignment: Alignment, leading: Sewn, following: Sewn) -> Bool {
-  claim result == (holds(alignment, leading, following) and is_seen(alignment, leading))
+  claim result == (holds(alignment, leading, following) and is_seen(alignment, leading, following))
 
   var is_in_view = false
   for index, block in leading.pattern.blocks {

@@ -142,11 +142,17 @@ pub fn lines_up(design: Design, alignment: Alignment, marks: [Int]) -> Bool {
 
   // A leader that shows only in part may have its point beyond the cloth.
   margin = offset.abs() + repeat_of(design, leader.strip)
-  levels = laid_blocks(design, partner.strip, marks[partner.strip], margin)
+  partners = laid_blocks(design, partner.strip, marks[partner.strip], margin)
     .filter(laid => laid.name == partner.block)
-    .map(laid => laid.level(partner.point))
-  showing.any(laid => laid.is_in_view(design.length))
-    and showing.all(laid => levels.has(laid.level(leader.point) + offset))
+  var is_seen = false
+  for laid in showing {
+    met = partners.first_where(
+      each => each.level(partner.point) == laid.level(leader.point) + offset
+    ) else return false
+    if laid.is_in_view(design.length) and met.is_in_view(design.length) { is_seen = true }
+  }
+
+  is_seen
 }
 
 // Every list of starts, one for each strip, at which all the alignments hold.

@@ -25,12 +25,13 @@ pub fn make(design: Design) -> Plan? {
     }
   }
 
-  // No alignment is met by leaving its block off the cloth.
+  // No alignment is met by leaving either of its blocks off the cloth.
   claim if result is some(plan) {
     every alignment in design.alignments {
       inspection.is_seen(
         alignment,
         sewn(design, alignment.leader.strip, plan.marks[alignment.leader.strip]),
+        sewn(design, alignment.partner.strip, plan.marks[alignment.partner.strip]),
       )
     }
   }
