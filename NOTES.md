@@ -6,7 +6,7 @@
 - **Should an alignment between wildly different repeats be refused?** We accept it, since the spec gives no limit. But the solver lists each way that the long repeat can meet the short one, so a repeat of 1000000 that's aligned with one of 0.0001 runs out of memory, and prints no marks.
 
 ## What must always hold
-1. Every alignment that I asked for holds from the top of the cloth to the bottom, and never by leaving its block off the cloth.
+1. Every alignment that I asked for holds from the top of the cloth to the bottom, and never by leaving either of its blocks off the cloth.
 2. My pieces, hems and waste add up to exactly the length that I weave.
 3. Each strip of my cloth gets one piece, of the full length and the right pattern, and no two pieces overlap.
 4. My motifs are never reordered.
@@ -16,7 +16,7 @@
 
 ## Other rules
 - An alignment covers every A that shows on the finished cloth, even in part, but none that's wholly inside a hem. Near an end, the B that it meets may lie beyond the cut.
-- An alignment can't be met by leaving its block off the cloth: at least one A has to be *in view*, which means that half of it is on the cloth, or that it fills half of the cloth.
+- An alignment can't be met by leaving a block off the cloth: at least one A, and the B that it meets, have to be *in view*. A block is in view if half of it is on the cloth, or it fills half of the cloth. So an offset that's too long for the cloth is a conflict.
 - The top of the cloth falls wherever saves weaving, which may be partway through a block.
 - Pieces are never turned upside down, since that would reverse the motifs.
 - If the starting points can be chosen in very many ways, or some neighbors have no alignment, not all choices are tried. The output then says that the weaving is the least found.

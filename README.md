@@ -91,7 +91,7 @@ The proofs cover each run that ends with an answer. It isn't proved that every r
 - Applying an offered change keeps your blocks in their order, and alters only adjustable ones, within their ranges.
 
 **Checked on every run**, so that the program stops and prints no answer if one is wrong:
-- Every alignment holds along the whole cloth, at the cutting marks, and one of its blocks is in view: half of it is on the cloth, or it fills half of the cloth. It's proved that no plan skips this check, and that the check accepts exactly that.
+- Every alignment holds along the whole cloth, at the cutting marks, and at least once both of the blocks that meet are in view: half of each is on the cloth, or it fills half of the cloth. It's proved that no plan skips this check, and that the check accepts exactly that.
 - Each strip has exactly one piece, from its own pattern, and at the mark where its alignments were checked. It's proved that no plan skips this check either.
 - An offered change names only adjustable blocks, within their ranges, and gives a plan that passes both checks above.
 

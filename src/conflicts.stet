@@ -84,6 +84,10 @@ fn describe_place(place: Place, which: Str) -> Text {
 
 // Why an alignment fails all by itself.
 fn cause(design: Design, alignment: Alignment) -> Text {
+  if not solver.has_room_for(design, alignment) {
+    return "The cloth is too short to show both blocks that far apart."
+  }
+
   leading = design.pattern_of(alignment.leader.strip)
   following = design.pattern_of(alignment.partner.strip)
   if leading.repeat() % following.repeat() == 0 {

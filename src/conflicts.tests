@@ -79,7 +79,9 @@ test "the report gives each conflict that was found, as she asked for it" (seed:
     strips = [only.leader.strip, only.partner.strip]
     names = strips.map(strip => "p{design.strips[strip]}")
     repeats = strips.map(strip => model.repeat_of(design, strip))
-    if repeats[0] % repeats[1] == 0 {
+    if not model.has_room_for(design, only) {
+      _ = page.read("The cloth is too short to show both blocks that far apart.")
+    } else if repeats[0] % repeats[1] == 0 {
       _ = page.read("Those blocks are spaced differently on the two strips.")
     } else {
       form = "Pattern {names[0]} repeats every _ cm, but {names[1]} every _ cm."
@@ -88,4 +90,10 @@ test "the report gives each conflict that was found, as she asked for it" (seed:
   }
 
   expect page.is_finished()
+}
+
+test "says when the offset is too long for the cloth" {
+  design =
+    reader.read_design("length 50\npattern p\nblock a 10\nstrips p p\nalign 1 a with 2 a offset 60")
+  expect describe(design, find(design)).contains("The cloth is too short to show both blocks")
 }

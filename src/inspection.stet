@@ -3,6 +3,7 @@
 //
 // Positions are measured along a woven band, and a *turn* counts the repeats before a block.
 import ./design { Alignment, Design, Pattern, Place, Point }
+import ./lengths { Length }
 
 // A piece as it's sewn in. The finished cloth shows its band from `top` to `bottom`.
 pub data Sewn { pattern: Pattern, top: Int, bottom: Int } where top < bottom
@@ -174,36 +175,106 @@ fn is_block_met(alignment: Alignment, leading: Sewn, following: Sewn, index: Siz
   true
 }
 
-fn Sewn.shows_enough(self, index: Size) -> Bool {
-  require index < @pattern.blocks.size
-  claim result == any turns: Turns {
-    @has_in_view(@pattern.woven_at(index, turns.count), @pattern.blocks[index].length)
+// The turns at which a block is in view, if it begins at `begins` and comes round every `repeat`.
+fn Sewn.turns_in_view(self, begins: Int, length: Length, repeat: Int) -> (Int, Int) {
+  require repeat > 0
+  claim every turn: Int {
+    @has_in_view(turn * repeat + begins, length) == (result.0 <= turn < result.1)
   }
 
-  (begins, length) = (@pattern.begins(index), @pattern.blocks[index].length)
   enough = min(length, @bottom - @top).ceil_div(2)
-  repeat = @pattern.repeat()
+  (
+    (@top + enough - length - begins).ceil_div(repeat),
+    (@bottom - enough - begins).floor_div(repeat) + 1,
+  )
+}
 
-  // This is the first turn that reaches far enough down the cloth, so if any is in view, it is.
-  turn = (@top + enough - begins - length).ceil_div(repeat)
-  spec first = Turns { count: turn }
-  prove @has_in_view(@pattern.woven_at(index, first.count), length)
-    == (turn * repeat + begins + enough <= @bottom)
+fn Pair.is_ever_seen(self, alignment: Alignment, leading: Sewn, following: Sewn) -> Bool {
+  require @leader < leading.pattern.blocks.size, @partner < following.pattern.blocks.size
+  claim result == any turns: Turns { @is_seen_at(alignment, leading, following, turns) }
 
-  turn * repeat + begins + enough <= @bottom
+  (repeat, partner_repeat) = (leading.pattern.repeat(), following.pattern.repeat())
+  (begins, partner_begins) = (leading.pattern.begins(@leader), following.pattern.begins(@partner))
+  length = leading.pattern.blocks[@leader].length
+  partner_length = following.pattern.blocks[@partner].length
+  level = begins + alignment.leader.point.depth(length) - leading.top
+  partner_level = partner_begins + alignment.partner.point.depth(partner_length) - following.top
+  gap = level + alignment.offset - partner_level
+  drift = Drift { gap, repeat, partner_repeat }
+  (first, end) = leading.turns_in_view(begins, length, repeat)
+  (partner_first, partner_end) =
+    following.turns_in_view(partner_begins + gap, partner_length, repeat)
+  (from, to) = (max(first, partner_first), min(end, partner_end))
+  prove every turns: Turns {
+    @is_seen_at(alignment, leading, following, turns)
+      == (from <= turns.count < to and drift.closes_at(turns.count))
+  } by {
+    prove @gap(alignment, leading, following, turns.count) == turns.count * repeat + gap
+    prove leading.has_in_view(leading.pattern.woven_at(@leader, turns.count), length)
+      == (first <= turns.count < end)
+    prove following.has_in_view(turns.count * repeat + (partner_begins + gap), partner_length)
+      == (partner_first <= turns.count < partner_end)
+  }
+
+  turn = drift.closing_turn(from, to) else return false
+  prove @is_seen_at(alignment, leading, following, Turns { count: turn })
+  true
+}
+
+// A gap between two blocks, which grows by the leader's repeat at each turn.
+data Drift { gap: Int, repeat: Int, partner_repeat: Int } where partner_repeat > 0
+
+spec fn Drift.closes_at(self, turn: Int) -> Bool {
+  opaque
+  (turn * @repeat + @gap) % @partner_repeat == 0
+}
+
+fn Drift.closing_turn(self, from: Int, to: Int) -> Int? {
+  claim if result is some(turn) { from <= turn < to and @closes_at(turn) }
+  claim if result is none {
+    every turn in from..to { not @closes_at(turn) }
+  }
+
+  for turn in from..to {
+    invariant every done in from..turn { not @closes_at(done) }
+
+    if turn > from and (turn - from) * @repeat % @partner_repeat == 0 {
+      prove every later in from..to { not @closes_at(later) } by {
+        never_closes(self, from, turn - from, later)
+      }
+
+      return none
+    }
+
+    if (turn * @repeat + @gap) % @partner_repeat == 0 { return turn }
+  }
+
+  none
+}
+
+fn is_any_pair_seen(alignment: Alignment, leading: Sewn, following: Sewn) -> Bool {
+  claim result == is_seen(alignment, leading, following)
+
+  for leader, block in leading.pattern.blocks {
+    if block.name != alignment.leader.block { continue }
+    for partner, other in following.pattern.blocks {
+      if other.name != alignment.partner.block { continue }
+      if (Pair { leader, partner }).is_ever_seen(alignment, leading, following) { return true }
+    }
+  }
+
+  false
 }
 
 pub fn is_met(alignment: Alignment, leading: Sewn, following: Sewn) -> Bool {
   claim result == (holds(alignment, leading, following) and is_seen(alignment, leading, following))
 
-  var is_in_view = false
   for index, block in leading.pattern.blocks {
     if block.name != alignment.leader.block { continue }
     if not is_block_met(alignment, leading, following, index) { return false }
-    if leading.shows_enough(index) { is_in_view = true }
   }
 
-  is_in_view
+  is_any_pair_seen(alignment, leading, following)
 }
 
 // If `period` turns of the leader are whole repeats of the partner, one period speaks for all.
@@ -227,4 +298,14 @@ proof fn meets_for_ever(
   if turn >= first + period {
     meets_for_ever(alignment, leading, following, index, first, period, turn - period)
   }
+}
+
+// A gap that doesn't close in one period never does.
+proof fn never_closes(drift: Drift, first: Int, period: Int, turn: Int) {
+  require period > 0, first <= turn, period * drift.repeat % drift.partner_repeat == 0
+  require every done in first..first + period { not drift.closes_at(done) }
+  decreases turn - first
+  claim not drift.closes_at(turn)
+
+  if turn >= first + period { never_closes(drift, first, period, turn - period) }
 }

@@ -56,3 +56,15 @@ test "a leader that meets a different partner each time is followed until one is
     """)
   expect is_met(design.alignments[0], sewn(design, 0, 0), sewn(design, 1, 0)) == is_whole
 }
+
+test "a partner that's never met isn't looked for all down the cloth" {
+  design = reader.read_design("""
+    length 1000000
+    pattern p
+      block a 0.0001
+      block a 0.0001
+    strips p p
+    align 1 a with 2 a
+    """)
+  expect is_met(design.alignments[0], sewn(design, 0, 0), sewn(design, 1, 10))
+}

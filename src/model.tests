@@ -155,6 +155,23 @@ pub fn lines_up(design: Design, alignment: Alignment, marks: [Int]) -> Bool {
   is_seen
 }
 
+// Whether some leader and some partner could be laid as the alignment says, with both in view.
+pub fn has_room_for(design: Design, alignment: Alignment) -> Bool {
+  Alignment { leader, partner, offset, .. } = alignment
+  for start in 0..repeat_of(design, leader.strip) {
+    for laid in laid_blocks(design, leader.strip, start) {
+      if laid.name != leader.block or not laid.is_in_view(design.length) { continue }
+      for other in laid_blocks(design, partner.strip, 0) {
+        down = laid.level(leader.point) + offset - other.level(partner.point)
+        moved = Laid { ..other, from: other.from + down, to: other.to + down }
+        if other.name == partner.block and moved.is_in_view(design.length) { return true }
+      }
+    }
+  }
+
+  false
+}
+
 // Every list of starts, one for each strip, at which all the alignments hold.
 pub fn all_layouts(design: Design) -> List<List<Int>> {
   var layouts: List<List<Int>> = [[]]

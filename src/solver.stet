@@ -120,6 +120,7 @@ fn narrow(edit links: List<Link>, design: Design, alignment: Alignment) {
   // A leader that's met more times in a row than there are remainders has met one of them twice,
   // and so is met for ever. A cloth that's longer than that rules out no more starts.
   length = min(design.length, (remainders.size + 1) * leaders.repeat)
+  sighted = sightings(design, alignment)
   for edit link in links {
     // How far the partner's start and the left strip's start are past the leader's.
     (to_partner, to_left) = if alignment.leads_from_left() {
@@ -128,34 +129,76 @@ fn narrow(edit links: List<Link>, design: Design, alignment: Alignment) {
       (-link.shift, -link.shift)
     }
 
-    starts = leader_starts(leaders, design.hem, length, point => {
+    seen = sighted.get(to_partner.floor_mod(partners.repeat)) else {
+      link.starts.clear()
+      continue
+    }
+
+    unspoiled = unspoiled_starts(leaders, design.hem, length, point => {
       remainders.has((point + alignment.offset + to_partner).floor_mod(partners.repeat))
     })
 
+    starts = spans.intersection(unspoiled, seen)
     link.starts = spans.intersection(link.starts, starts.map(span => span.shifted(to_left)))
   }
 
   links.retain(link => not link.starts.is_empty())
 }
 
-// The starts that put some leader in view, and show no part of any that's unmet.
-fn leader_starts(leaders: Marked, hem: Int, length: Int, is_met: fn(Int) -> Bool) -> List<Span> {
-  var unspoiled: List<Span> = [Span { from: 0, to: leaders.repeat }], seen = List<Span>()
+// The leader's starts that show no part of any leader that's unmet.
+fn unspoiled_starts(leaders: Marked, hem: Int, length: Int, is_met: fn(Int) -> Bool) -> List<Span> {
+  var unspoiled: List<Span> = [Span { from: 0, to: leaders.repeat }]
   for turn in hem / leaders.repeat..(hem + length) / leaders.repeat + 2 {
     for block in leaders.blocks {
+      if is_met(turn * leaders.repeat + block.point) { continue }
+
       // With this start, the block begins at the very top of the cloth.
       at_top = turn * leaders.repeat + block.begins - hem
-      if is_met(turn * leaders.repeat + block.point) {
-        seen.push(in_view(block, length).shifted(at_top))
-      } else {
-        showing = Span { from: at_top - length + 1, to: at_top + block.length }
-        unspoiled = spans.without(unspoiled, showing)
-        if unspoiled.is_empty() { return [] }
+      showing = Span { from: at_top - length + 1, to: at_top + block.length }
+      unspoiled = spans.without(unspoiled, showing)
+      if unspoiled.is_empty() { return [] }
+    }
+  }
+
+  unspoiled
+}
+
+// The leader's starts at which a leader meets a partner with both in view. They're kept by how far
+// the partner's start is past the leader's, as a remainder of the partner's repeat.
+fn sightings(design: Design, alignment: Alignment) -> Map<Int, List<Span>> {
+  (leaders, partners) = (marked(design, alignment.leader), marked(design, alignment.partner))
+
+  // A leader that's always met has been round all of its partners within this many turns.
+  period = min(partners.repeat / partners.repeat.gcd(leaders.repeat), partners.blocks.size)
+  var found = Map<Int, List<Span>>()
+  for leader in leaders.blocks {
+    for partner in partners.blocks {
+      // How far the partner begins below the leader, if they meet.
+      below = (leader.point - leader.begins) + alignment.offset - (partner.point - partner.begins)
+      [tops] = spans.intersection(
+        [in_view(leader, design.length)],
+        [in_view(partner, design.length).shifted(below)],
+      ) else continue
+
+      // The first turn that's in view is this one or the next, depending on the start.
+      starts = tops.shifted(leader.begins - design.hem)
+      first = (-starts.to).floor_div(leaders.repeat) + 1
+      for turn in first..=first + period {
+        woven = turn * leaders.repeat
+        if starts.from + woven >= leaders.repeat { break }
+        lead = (partner.point - leader.point - woven - alignment.offset).floor_mod(partners.repeat)
+        found.get_or_insert(lead, []).push(starts.shifted(woven))
       }
     }
   }
 
-  spans.intersection(unspoiled, spans.merged(seen))
+  for _, edit starts in found { starts = spans.merged(starts) }
+  found
+}
+
+// Whether the cloth is long enough to have a leader and its partner both in view.
+pub fn has_room_for(design: Design, alignment: Alignment) -> Bool {
+  not sightings(design, alignment).is_empty()
 }
 
 // Where the top of the cloth may be, measured from the block's beginning, for half of the block to
