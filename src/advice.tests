@@ -72,3 +72,36 @@ test "the change as it's printed is allowed, and gives the plan that's promised"
     expect page.is_finished()
   }
 }
+
+test "a change is offered though it's finer than any length that she gave" {
+  // Green has to repeat twice for each of gold's repeats.
+  halved = reader.read_design("""
+    length 180
+    pattern gold
+      block a 10
+      block b 30.5
+    pattern green
+      block a 10
+      block b 10 adjustable 8 to 12
+    strips gold green
+    align 1 a with 2 a
+    """)
+  expect advise(halved).contains("b in pattern green, from 10 to 10.25 cm")
+
+  // Green's b has to begin at the middle of gold's.
+  centered = reader.read_design("""
+    length 180
+    pattern gold
+      block a 10
+      block b 10.5
+      block c 19.5
+    pattern green
+      block a 15 adjustable 12 to 18
+      block b 25 adjustable 22 to 28
+    strips gold green
+    align 1 a with 2 a
+    align 1 b middle with 2 b
+    """)
+  expect advise(centered).contains("a in pattern green, from 15 to 15.25 cm")
+  expect advise(centered).contains("b in pattern green, from 25 to 24.75 cm")
+}
