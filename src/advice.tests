@@ -1,4 +1,5 @@
 import random
+import ./design { Leeway }
 import ./model
 import ./page { Page, measured }
 import ./reader
@@ -104,4 +105,36 @@ test "a change is offered though it's finer than any length that she gave" {
     """)
   expect advise(centered).contains("a in pattern green, from 15 to 15.25 cm")
   expect advise(centered).contains("b in pattern green, from 25 to 24.75 cm")
+}
+
+// Tries the block at every length in its range that has four decimal places.
+fn has_workable_length(design: Design, pattern: Size, block: Size, leeway: Leeway) -> Bool {
+  for length in leeway.shortest..=leeway.longest by 10 {
+    var edited = design
+    edited.patterns[pattern].blocks[block].length = length
+    if plan.make(edited) is not none { return true }
+  }
+
+  false
+}
+
+test "a change is offered just if some length that she could type would do" (seed: u64) {
+  var rng = random.new(seed)
+  for _ in 0..20 {
+    scale = [10, 20, 50, 100, 200][rng.below(5)]
+    var design = weaver.scaled(model.small_design(edit rng), scale)
+    if plan.make(design) is not none { continue }
+
+    // With one adjustable block, the search never has to give up.
+    for edit pattern in design.patterns {
+      for edit block in pattern.blocks { block.leeway = none }
+    }
+
+    pattern = rng.below(design.patterns.size)
+    block = rng.below(design.patterns[pattern].blocks.size)
+    leeway = Leeway { shortest: 2 * scale, longest: 6 * scale }
+    design.patterns[pattern].blocks[block].leeway = leeway
+    expect advise(design).starts_with("To make every alignment hold, change:")
+      == has_workable_length(design, pattern, block, leeway)
+  }
 }

@@ -12,6 +12,10 @@ pub fn typed(ticks: Int) -> Text {
 pub fn life_size(take design: Design, edit rng: random.Rng) -> Design {
   scale = [10, 6_250, 100_000, 123_456_780][rng.below(4)]
   design.unit = if rng.chance(0.5) { "cm" } else { "in" }
+  scaled(design, scale)
+}
+
+pub fn scaled(take design: Design, scale: Int) -> Design {
   design.length *= scale
   design.hem *= scale
   for edit alignment in design.alignments { alignment.offset *= scale }
