@@ -1,25 +1,36 @@
 // Words the search for a remedy for the weaver.
 import ./changes { Change }
 import ./design { Design }
-import ./lengths { shown }
+import ./lengths { Length, shown }
 import ./plan
 import ./repair
+
+const allow_more = "Widen their ranges, make another block adjustable, or drop an alignment.\n"
 
 pub fn advise(design: Design, trial_limit: Int = repair.max_trials) -> Text {
   if design.patterns.all(pattern => pattern.blocks.all(block => block.leeway is none)) {
     return "No block is adjustable. To allow a change, write it as 'block plain 10 adjustable 8 to 12'.\n"
   }
 
-  step = repair.step_for(design)
-  match repair.settle(design, step, trial_limit) {
-    :settled(found) => offer(design, found)
-    :impossible =>
-      "No change to the adjustable blocks, in steps of {design.measure(step)}, settles this.\n"
-        + "Widen their ranges, make another block adjustable, or drop an alignment.\n"
-    :gave_up =>
-      "No change was found in {trial_limit.with_commas()} tries, though there may be one.\n"
-        + "Try wider ranges on fewer blocks, or drop an alignment.\n"
+  var ruled_out: Length? = none
+  for step in repair.steps_for(design) {
+    match repair.settle(design, step, trial_limit) {
+      :settled(found) => return offer(design, found)
+      :impossible => ruled_out = step
+      :gave_up => return admit_giving_up(design, ruled_out, trial_limit)
+    }
   }
+
+  "No change to the adjustable blocks settles this.\n{allow_more}"
+}
+
+// `ruled_out` is the finest step in which every change was tried.
+fn admit_giving_up(design: Design, ruled_out: Length?, trial_limit: Int) -> Text {
+  unfound = "was found in {trial_limit.with_commas()} tries, though there may be one.\n"
+  step = ruled_out
+    else return "No change {unfound}Try wider ranges on fewer blocks, or drop an alignment.\n"
+  "No change to the adjustable blocks, in steps of {design.measure(step)}, settles this.\n"
+    + "No finer change {unfound}{allow_more}"
 }
 
 fn offer(design: Design, found: [Change]) -> Text {

@@ -25,10 +25,15 @@ expect advice_with("adjustable 1 to 40")
 
 expect advice_with("adjustable 1 to 12").contains("from 12 to 5 cm")
 
-expect advice_with("adjustable 9 to 12")
-  .starts_with("No change to the adjustable blocks, in steps of 0.5 cm")
+expect advice_with("adjustable 9 to 12", repair.max_trials)
+  .starts_with("No change to the adjustable blocks settles this.")
 
-expect advice_with("adjustable 9 to 12.1").contains("in steps of 0.1 cm")
+expect advice_with("adjustable 9 to 12").starts_with("""
+  No change to the adjustable blocks, in steps of 0.0625 cm, settles this.
+  No finer change was found in 1,000 tries, though there may be one.
+  """)
+
+expect advice_with("adjustable 9 to 12.1").contains("in steps of 0.0125 cm")
 expect advice_with("").starts_with("No block is adjustable.")
 
 expect advice_with("adjustable 1 to 12", trial_limit: 4)

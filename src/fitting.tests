@@ -15,7 +15,7 @@ fn pattern(name: Str, sizes: [Int], leeway: Int) -> Text {
 // So few trials are allowed that only the equations can succeed.
 fn is_settled(text: Str) -> Bool {
   design = reader.read_design("length 360\nhem 2\n{text}")
-  repair.settle(design, repair.step_for(design), 100) is :settled(found)
+  repair.settle(design, repair.steps_for(design)[0], 100) is :settled(found)
     and solver.solve(changes.apply(design, found)) is :solved(_)
 }
 

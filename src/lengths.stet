@@ -7,6 +7,9 @@ type Typed = Decimal(4)
 
 pub const ticks_per_unit = 100_000
 
+// The least that two lengths can differ by, as she types them.
+pub const finest_typed = 10
+
 // No loom comes near this. It keeps sums of lengths from overflowing.
 pub const max_length = 1_000_000 * ticks_per_unit
 
@@ -16,7 +19,7 @@ pub type Length = Int where 1 <= it <= max_length
 
 pub fn parse_ticks(text: Str) -> Offset? {
   typed = try Typed.read(text)
-  Offset.of(try typed.units.checked_mul(10))
+  Offset.of(try typed.units.checked_mul(finest_typed))
 }
 
 // How many ticks a reader takes this text for, if it's a plain decimal number.

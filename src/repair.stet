@@ -6,19 +6,33 @@
 import ./changes { Change }
 import ./design { Design }
 import ./fitting
-import ./lengths { Length }
+import ./lengths { Length, finest_typed }
 import ./solver { Impasse }
 
 pub type Remedy =
   | settled(List<Change>)
-  | impossible  // every combination that could help was tried
+  | impossible  // every combination that could help was tried, in these steps
   | gave_up
 
 // The combinations grow exponentially with the adjustable blocks. This many take about a second.
 pub const max_trials = 200_000
 
-// Lengths are tried in steps of half a unit, or as finely as the weaver measured her blocks.
-pub fn step_for(design: Design) -> Length {
+// The steps to try lengths in, coarsest first, since a round length is easier to weave. Half of a
+// repeat or the middle of a block may need a finer one, and the last leaves out no length at all.
+pub fn steps_for(design: Design) -> List<Length> {
+  claim result.last() == finest_typed
+
+  var steps = List<Length>(), step = coarsest_step(design)
+  while step > finest_typed and step % finest_typed == 0 {
+    steps.push(step)
+    step /= 2
+  }
+
+  steps + [finest_typed]
+}
+
+// Half a unit, or as finely as the weaver measured her blocks.
+fn coarsest_step(design: Design) -> Length {
   var step = lengths.ticks_per_unit / 2
   for alignment in design.alignments { step = step.gcd(alignment.offset) }
   for pattern in design.patterns {
