@@ -44,3 +44,17 @@ test "a pattern that can't change sets the repeat of all the others" {
 
   expect is_settled("{text}strips p0 p1 p2 p3 p4")
 }
+
+test "a wide range and a long offset don't overflow the equations" {
+  design = reader.read_design("""
+    length 10000
+    pattern p
+      block a 0.0031
+    pattern q
+      block a 0.002 adjustable 0.002 to 1000000
+    strips p q
+    align 1 a with 2 a offset 1000000
+    align 1 a with 2 a
+    """)
+  expect propose(design, 10, 100) is none
+}
