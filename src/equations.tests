@@ -25,3 +25,21 @@ test "leaves an unknown at 0 if it can" {
   bounds = List.filled(2, Bounds { low: -5, high: 5 })
   expect solve([Equation { weights: [1, 1], total: 3 }], bounds, edit guesses) is some([0, 3])
 }
+
+// A weight is up to several whole cloths in ticks, and a block may grow by ten billion steps.
+type Weight = Int where -10_000_000_000_000 <= it <= 10_000_000_000_000
+type Steps = Int where 0 <= it <= 10_000_000_000
+
+test "tightening keeps a solution, with the largest numbers that a design gives" (
+  terms: List<(Weight, Small, Steps, Steps)>,
+) {
+  equation = Equation {
+    weights: terms.map(term => Int(term.0)),
+    total: terms.sum(((weight, value, _, _)) => weight * value),
+  }
+
+  bounds =
+    terms.map(((_, value, below, above)) => Bounds { low: value - below, high: value + above })
+  tight = equation.tightened(bounds) else panic("there's a solution")
+  for index, term in terms { expect tight[index].low <= term.1 <= tight[index].high }
+}
