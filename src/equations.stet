@@ -34,21 +34,23 @@ fn narrowed(equations: [Equation], take bounds: List<Bounds>) -> List<Bounds>? {
 }
 
 fn Equation.tightened(self, take bounds: List<Bounds>) -> List<Bounds>? {
-  // How far the total is above the least that the terms can add up to, and below the most.
-  var rise = @total, fall = -@total
+  // How far the total is above the least that the terms can add up to, and below the most. One
+  // term alone may be too large for an Int.
+  var rise = i128(@total), fall = -i128(@total)
   for index, weight in @weights {
-    rise -= min(weight * bounds[index].low, weight * bounds[index].high)
-    fall += max(weight * bounds[index].low, weight * bounds[index].high)
+    (at_low, at_high) = (i128(weight) * bounds[index].low, i128(weight) * bounds[index].high)
+    rise -= min(at_low, at_high)
+    fall += max(at_low, at_high)
   }
 
   if rise < 0 or fall < 0 { return none }
   for index, weight in @weights {
     if weight == 0 { continue }
     (up, down) = if weight > 0 { (rise, fall) } else { (fall, rise) }
-    low = max(bounds[index].low, bounds[index].high - down / weight.abs())
-    high = min(bounds[index].high, bounds[index].low + up / weight.abs())
+    low = max(i128(bounds[index].low), bounds[index].high - down / weight.abs())
+    high = min(i128(bounds[index].high), bounds[index].low + up / weight.abs())
     if low > high { return none }
-    bounds[index] = Bounds { low, high }
+    bounds[index] = Bounds { low: Int(low), high: Int(high) }
   }
 
   bounds
