@@ -101,8 +101,10 @@ test "every design gets an answer, and a conflict only if there's no way to cut"
   is_impossible = model.all_layouts(design).is_empty()
   expect (answer(design).0 == :conflict) == is_impossible
 
-  // With so few trials, the advice has to come from the equations.
-  if is_impossible { expect not advice.advise(design, trial_limit: 3).is_empty() }
+  // With so few trials, the advice has to come from the equations. It only tries typed lengths.
+  if is_impossible {
+    expect not advice.advise(weaver.scaled(design, 10), trial_limit: 3).is_empty()
+  }
 }
 
 // Cuts by the page, and sews the pieces together.
