@@ -2,7 +2,7 @@
 # However long the search for a change could take, the weaver is told of her conflict.
 set -eu
 
-# Reads a design with a conflict that nothing settles.
+# Reads a design with a conflict that the search has to give up on.
 expect_answer() {
   code=0
   timeout 100 "$PROGRAM" - > "$1" || code=$?
@@ -31,4 +31,41 @@ uneven_pattern() {
 } | expect_answer many_blocks &
 many_blocks=$!
 
-wait $many_blocks
+# Each try lists the thousands of ways that a long repeat can meet a short one.
+expect_answer unequal_repeats <<'END' &
+length 360
+pattern p
+  block a 100.01
+  block b 20 adjustable 19.9 to 20.1
+  block a 33.33 adjustable 30 to 35
+  block c 7.77
+pattern q
+  block t 0.01
+  block u 0.003 adjustable 0.002 to 0.005
+strips p q p q
+align p a with q t
+align p c with q t
+align p c middle with q t
+END
+unequal_repeats=$!
+
+# The tries are quick, but two equations then narrow a vast range by one step at a time.
+expect_answer wide_ranges <<'END' &
+length 3000
+pattern p
+  block a 10 adjustable 1 to 1000000
+  block b 10 adjustable 1 to 1000000
+pattern q
+  block a 10 adjustable 1 to 1000000
+  block b 10 adjustable 1 to 1000000
+strips p q p
+align 1 a with 2 a
+align 1 b with 2 b offset 0.0001
+align 2 a with 3 a
+align 2 b with 3 b offset 0.0001
+END
+wide_ranges=$!
+
+failed=0
+for job in $many_blocks $unequal_repeats $wide_ranges; do wait "$job" || failed=1; done
+exit $failed
