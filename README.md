@@ -76,7 +76,9 @@ Names are single words, and capitals don't matter. Numbers go up to 1000000, wit
 
 The preview stops after 10,000 rows of blocks, or fewer on a cloth of over 100 strips, and then says how much it drew.
 
-One kind of design is too much for the solver: a block that's aligned with a pattern whose repeat is vastly shorter than its own. At a million to one, each such seam takes about a second and 300 MB, and far beyond that memory runs out. The search for a change can be very slow at a thousand to one, and can take minutes if a pattern has dozens of aligned, adjustable blocks.
+One kind of design is too much for the solver: a block that's aligned with a pattern whose repeat is vastly shorter than its own. At a million to one, each such seam takes about a second and 300 MB, and far beyond that memory runs out.
+
+The search for a change usually takes a few seconds at most. On a hard design it gives up, typically after 10 to 30 seconds, and says so.
 
 ## How sure it is
 

@@ -17,7 +17,7 @@ pub fn advise(design: Design, trial_limit: Int = repair.max_trials) -> Text {
     match repair.settle(design, step, trial_limit) {
       :settled(found) => return offer(design, found)
       :impossible => ruled_out = step
-      :gave_up => return admit_giving_up(design, ruled_out, trial_limit)
+      :gave_up => return admit_giving_up(design, ruled_out)
     }
   }
 
@@ -25,8 +25,8 @@ pub fn advise(design: Design, trial_limit: Int = repair.max_trials) -> Text {
 }
 
 // `ruled_out` is the finest step in which every change was tried.
-fn admit_giving_up(design: Design, ruled_out: Length?, trial_limit: Int) -> Text {
-  unfound = "was found in {trial_limit.with_commas()} tries, though there may be one.\n"
+fn admit_giving_up(design: Design, ruled_out: Length?) -> Text {
+  unfound = "was found before the search gave up, though there may be one.\n"
   step = ruled_out
     else return "No change {unfound}Try wider ranges on fewer blocks, or drop an alignment.\n"
   "No change to the adjustable blocks, in steps of {design.measure(step)}, settles this.\n"

@@ -30,14 +30,14 @@ expect advice_with("adjustable 9 to 12", repair.max_trials)
 
 expect advice_with("adjustable 9 to 12").starts_with("""
   No change to the adjustable blocks, in steps of 0.0625 cm, settles this.
-  No finer change was found in 1,000 tries, though there may be one.
+  No finer change was found before the search gave up, though there may be one.
   """)
 
 expect advice_with("adjustable 9 to 12.1").contains("in steps of 0.0125 cm")
 expect advice_with("").starts_with("No block is adjustable.")
 
 expect advice_with("adjustable 1 to 12", trial_limit: 4)
-  .starts_with("No change was found in 4 tries")
+  .starts_with("No change was found before the search gave up")
 
 // Edits the lines that the offer names, and expects each to be one that she allowed to change.
 fn follow_offer(edit page: Page, design: Design) -> Design {

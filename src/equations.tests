@@ -13,17 +13,17 @@ test "finds a solution whenever there is one" (
     }
   }
 
-  var guesses = 100
-  match solve(equations, List.filled(3, Bounds { low, high: low + 3 }), edit guesses) {
+  var budget = Budget.new(100)
+  match solve(equations, List.filled(3, Bounds { low, high: low + 3 }), edit budget) {
     some(values) => expect solutions.has(values)
     none => expect solutions.is_empty()
   }
 }
 
 test "leaves an unknown at 0 if it can" {
-  var guesses = 10
+  var budget = Budget.new(10)
   bounds = List.filled(2, Bounds { low: -5, high: 5 })
-  expect solve([Equation { weights: [1, 1], total: 3 }], bounds, edit guesses) is some([0, 3])
+  expect solve([Equation { weights: [1, 1], total: 3 }], bounds, edit budget) is some([0, 3])
 }
 
 // A weight is up to several whole cloths in ticks, and a block may grow by ten billion steps.

@@ -3,6 +3,7 @@
 // It guesses that each leader was meant to meet the partner that it comes nearest to. The stretch
 // between two such meetings then has to be as long on one strip as on the other, which is a linear
 // equation in the blocks' lengths. The guess may be wrong, so the caller checks the proposal.
+import ./budget { Budget }
 import ./changes { Change }
 import ./design { Alignment, Design, Place, Point }
 import ./equations { Bounds, Equation }
@@ -17,14 +18,15 @@ type Spot { pattern: Size, block: Size, point: Point, turn: Int }
 // The right spot is to lie `offset` below the left one.
 type Meeting { left: Spot, right: Spot, offset: Int }
 
-pub fn propose(design: Design, step: Length, guess_limit: Int) -> List<Change>? {
+pub fn propose(design: Design, step: Length, take budget: Budget) -> List<Change>? {
   unknowns = adjustable_blocks(design, step)
   var system = Set<Equation>()
   for _, alignments in design.alignments.group_by(alignment => alignment.seam()) {
-    meetings = likeliest_meetings(design, alignments)
+    meetings = try likeliest_meetings(design, alignments, budget)
 
     // Stretches between neighboring meetings would be enough, but the rest narrow the search.
     for index, upper in meetings {
+      if not budget.has_time() { return none }
       for lower in meetings[index + 1..] {
         system.add(Equation {
           weights: unknowns.map(unknown => step * (lower.weight(unknown) - upper.weight(unknown))),
@@ -34,8 +36,8 @@ pub fn propose(design: Design, step: Length, guess_limit: Int) -> List<Change>? 
     }
   }
 
-  var guesses = guess_limit, proposed = List<Change>()
-  growth = try equations.solve(system.keys(), unknowns.map(unknown => unknown.steps), edit guesses)
+  var proposed = List<Change>()
+  growth = try equations.solve(system.keys(), unknowns.map(unknown => unknown.steps), edit budget)
   for index, unknown in unknowns {
     if growth[index] == 0 { continue }
     length = unknown.length + growth[index] * step
@@ -60,14 +62,17 @@ fn adjustable_blocks(design: Design, step: Length) -> List<Unknown> {
 }
 
 // Tries one leader beside each of its partners, and keeps the meetings that need least change.
-fn likeliest_meetings(design: Design, alignments: [Alignment]) -> List<Meeting> {
+// Returns none if time runs out.
+fn likeliest_meetings(design: Design, alignments: [Alignment], budget: Budget) -> List<Meeting>? {
   first = alignments[0]
   leader = spots(design, first.leader, 0)[0]
-  choices = spots(design, first.partner, 0).map(partner => {
+  var choices = List<List<Meeting>>()
+  for partner in spots(design, first.partner, 0) {
+    if not budget.has_time() { return none }
     shift = Meeting.new(first, leader, partner).shift(design)
     meetings = alignments.flat_map(alignment => nearest_meetings(design, alignment, shift))
-    meetings.sorted_by(meeting => meeting.left.position(design))
-  })
+    choices.push(meetings.sorted_by(meeting => meeting.left.position(design)))
+  }
 
   choices.min_by(meetings => misfit(design, meetings)) else panic("a place names a block")
 }

@@ -3,6 +3,7 @@
 // This is a best-first search. A *trial* that's still stuck is extended by changing one more block
 // that has a part in its impasse. Trials that get further across the cloth go first, so separate
 // conflicts are settled one after another, and not by trying all their combinations.
+import ./budget { Budget }
 import ./changes { Change }
 import ./design { Design }
 import ./fitting
@@ -54,11 +55,11 @@ pub fn settle(design: Design, step: Length, trial_limit: Int) -> Remedy {
   claim if result is :settled(found) and settles(design, found) returns is_settled { is_settled }
 
   if has_rigid_conflict(design) { return :impossible }
-  searched = search(design, step, trial_limit)
+  searched = search(design, step, Budget.new(trial_limit))
   if searched is not :gave_up { return searched }
 
   // The search changes few blocks, which is better advice, but it can't get as far as many.
-  proposed = fitting.propose(design, step, trial_limit) else return :gave_up
+  proposed = fitting.propose(design, step, Budget.new(trial_limit)) else return :gave_up
   if settles(design, proposed) { :settled(without_needless(design, proposed)) } else { :gave_up }
 }
 
@@ -66,20 +67,21 @@ fn settles(design: Design, proposed: [Change]) -> Bool {
   solver.solve(changes.apply(design, proposed)) is :solved(_)
 }
 
-fn search(design: Design, step: Length, trial_limit: Int) -> Remedy {
+fn search(design: Design, step: Length, take budget: Budget) -> Remedy {
   claim if result is :settled(found) and settles(design, found) returns is_settled { is_settled }
 
   :stuck(first_impasse) = solver.solve(design) else return :settled([])
   var tried = Set<List<Change>>(), queue = Heap<Trial>()
   queue.push(Trial { changes: [], impasse: first_impasse, rank: (0, 0, 0) }, goes_first)
   while queue.pop(goes_first) is some(trial) {
+    if not budget.has_time() { return :gave_up }
     var blocks = suspects(design, trial), distance = 0
     while not blocks.is_empty() {
       distance += step
       for change in changes_by(design, edit blocks, distance) {
         combined = ((copy trial.changes) + [change]).sorted_by(each => (each.pattern, each.block))
         if not tried.add(copy combined) { continue }
-        if tried.size > trial_limit { return :gave_up }
+        if not budget.spend_try() { return :gave_up }
         changed = changes.apply(design, combined)
         :stuck(impasse) =
           solver.solve(changed) else return :settled(without_needless(design, combined))

@@ -5,11 +5,12 @@ set -eu
 # Reads a design with a conflict that the search has to give up on.
 expect_answer() {
   code=0
-  timeout 100 "$PROGRAM" - > "$1" || code=$?
+  timeout 100 "$PROGRAM" - > "$1" 2> "$1.err" || code=$?
   if [ "$code" != 1 ]; then
     echo "$1: expected exit code 1, but got $code"
     exit 1
   fi
+  test ! -s "$1.err"
   grep -qF "can't hold" "$1"
   grep -qF 'though there may be one' "$1"
 }

@@ -1,0 +1,9 @@
+import tasks
+
+test "runs out of tries or of time, whichever is first" {
+  var few = Budget.new(2), many = Budget.new(1_000, 5s)
+  expect few.spend_try() and few.spend_try() and not few.spend_try()
+  expect many.spend_try()
+  _ = tasks.sleep(5s)
+  expect not many.spend_try()
+}
