@@ -34,6 +34,11 @@ fn admit_giving_up(design: Design, ruled_out: Length?) -> Text {
 }
 
 fn offer(design: Design, found: [Change]) -> Text {
+  // No change is offered unless the changed design has passed inspection.
+  claim any changed: Design {
+    changes.apply(design, found) returned changed and plan.make(changed) returned some(_)
+  }
+
   changed_plan = plan.make(changes.apply(design, found)) else panic("the change settles nothing")
   var text = "To make every alignment hold, change:\n"
   for change in found {

@@ -16,6 +16,9 @@ const max_cells = 1_000_000
 type Row { from: Int, to: Int, strips: List<Location> }
 
 pub fn draw(design: Design, marks: [Int], row_limit: Int = max_rows) -> Text {
+  // The rows are those of this cloth, cut at these marks.
+  claim top_rows(design, marks, _) returned _
+
   rows = top_rows(design, marks, min(row_limit, max_cells.ceil_div(marks.size)))
   bottom = rows[rows.size - 1].to
   keys = keys_of(design, rows)
