@@ -1,4 +1,5 @@
 import random
+import ./design { Block, Pattern, Point }
 import ./model
 import ./reader
 
@@ -48,4 +49,25 @@ test "a leader that meets every partner once may still miss on its next turn" {
   expect solve(reader.read_design("{file}length {partners}")) is :solved(_)
   expect solve(reader.read_design("{file}length {partners}.0001")) is :stuck(_)
   expect solve(reader.read_design("{file}length 1000000")) is :stuck(_)
+}
+
+test "a leader that meets a long and a short partner in turn may be seen with just one of them" {
+  leading = Pattern { name: "p", blocks: [Block { name: "a", length: 6 }] }
+  blocks = [("a", 6), ("a", 2), ("b", 4)].map(((name, length)) => Block { name, length })
+  alignment = Alignment {
+    leader: Place { strip: 0, block: "a", point: each(Point.all) },
+    partner: Place { strip: 1, block: "a" },
+    offset: each(-20..=20),
+  }
+
+  design = Design {
+    unit: "cm",
+    length: 20,
+    hem: 1,
+    patterns: [leading, Pattern { name: "q", blocks }],
+    strips: [0, 1],
+    alignments: [alignment],
+  }
+
+  expect linked_layouts(design).sorted() == model.all_layouts(design)
 }
