@@ -2,8 +2,9 @@
 
 ## Open questions
 - **Does an alignment go both ways?** We took it as one way. "A with B" means that every A meets a B, and there may be other Bs between them. That lets a long repeat sit beside one of half its length. To have both ways, she writes both.
+- **How much of an alignment has to show?** We took it as half of one A and half of the B that it meets (see *in view* below). Where a repeat is about as long as the cloth, saving weaving can then put that one meeting at the very edge, with its blocks cut in half. And alignments whose blocks can't all be in view on one cloth are reported as a conflict. The alternative is to ask for one whole A and B, which takes more weaving and makes more conflicts.
 - **Where does weaving begin?** We took it to begin with the first block that she entered, and to stop at the last cut. Anything before the first cut counts as waste. Loom waste and shrinkage aren't counted.
-- **Should an alignment between wildly different repeats be refused?** We accept it, since the spec gives no limit. But the solver lists each way that the long repeat can meet the short one, so a repeat of 1000000 that's aligned with one of 0.0001 runs out of memory, and prints no marks.
+- **Should an alignment between wildly different repeats be refused?** We accept it, since the spec gives no limit. But the solver lists each way that the long repeat can meet the short one, so a repeat of 1000000 that's aligned with one of 0.0001 takes all of the machine's memory, and prints no marks. The alternative is to refuse a ratio above about a million to one.
 
 ## What must always hold
 1. Every alignment that I asked for holds from the top of the cloth to the bottom, and never by leaving either of its blocks off the cloth.

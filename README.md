@@ -53,7 +53,7 @@ Sew each piece with its `From` end at the top. To see a conflict, make nkyimkyim
     To make every alignment hold, change:
       line 12: adwen in pattern green, from 20 to 22 cm
 
-It exits with 0 for a plan, 1 for a conflict, 2 for a design that can't be read, and 3 if output was lost. It never writes to your file.
+It exits with 0 for a plan, 1 for a conflict, 2 for a design that can't be read, and 3 if output was lost, or 141 if it was piped to a program that stopped reading. It never writes to your file.
 
 ## Writing a design
 
@@ -95,12 +95,12 @@ The proofs cover each run that ends with an answer. It isn't proved that every r
 **Checked on every run**, so that the program stops and prints no answer if one is wrong:
 - Every alignment holds along the whole cloth, at the cutting marks, and at least once both of the blocks that meet are in view: half of each is on the cloth, or it fills half of the cloth. It's proved that no plan skips this check, and that the check accepts exactly that.
 - Each strip has exactly one piece, from its own pattern, and at the mark where its alignments were checked. It's proved that no plan skips this check either.
-- An offered change names only adjustable blocks, within their ranges, and gives a plan that passes both checks above.
+- An offered change names only adjustable blocks, within their ranges, and gives a plan that passes both checks above. It's proved that no offer skips making that plan.
 
 **Only tested**, against a slow model that tries everything on small designs:
 - A conflict is reported only if there's no way to cut, and names no alignment needlessly. Designs of up to 12 strips that are known to be workable are tried too.
 - No other order of the same pieces wastes less, and "No other way to cut needs less weaving" is true when it's printed.
-- A change is found if there is one, unless the output says that the search gave up, and each part of it is needed.
+- A change is found if there is one, unless the output says that the search gave up, and each part of it is needed. The test that tries every length that can be typed has just one adjustable block.
 
 **Only tested**, by typing generated designs and reading back what's printed:
 - The design is read as it was typed.
