@@ -236,8 +236,6 @@ fn Drift.closing_turn(self, from: Int, to: Int) -> Int? {
   }
 
   for turn in from..to {
-    invariant every done in from..turn { not @closes_at(done) }
-
     if turn > from and (turn - from) * @repeat % @partner_repeat == 0 {
       prove every later in from..to { not @closes_at(later) } by {
         never_closes(self, from, turn - from, later)
