@@ -1,9 +1,6 @@
 # Notes
 
 ## Open questions
-- **Does an alignment go both ways?** We took it as one way. "A with B" means that every A meets a B, and there may be other Bs between them. That lets a long repeat sit beside one of half its length. To have both ways, she writes both.
-- **How much of an alignment has to show?** We took it as half of one A and half of the B that it meets (see *in view* below). Where a repeat is about as long as the cloth, saving weaving can then put that one meeting at the very edge, with its blocks cut in half. And alignments whose blocks can't all be in view on one cloth are reported as a conflict. The alternative is to ask for one whole A and B, which takes more weaving and makes more conflicts.
-- **Where does weaving begin?** We took it to begin with the first block that she entered, and to stop at the last cut. Anything before the first cut counts as waste. Loom waste and shrinkage aren't counted.
 - **Should an alignment between wildly different repeats be refused?** We accept it, since the spec gives no limit. But the solver lists each way that the long repeat can meet the short one, so a repeat of 1000000 that's aligned with one of 0.0001 takes all of the machine's memory, and prints no marks. The alternative is to refuse a ratio above about a million to one.
 
 ## What must always hold
@@ -16,8 +13,10 @@
 7. The page that I cut by is true: its marks, its Begins column and its preview are those of the plan.
 
 ## Other rules
+- An alignment goes one way. "A with B" means that every A meets a B, and there may be other Bs between them. To have both ways, she writes both.
 - An alignment covers every A that shows on the finished cloth, even in part, but none that's wholly inside a hem. Near an end, the B that it meets may lie beyond the cut.
-- An alignment can't be met by leaving a block off the cloth: at least one A, and the B that it meets, have to be *in view*. A block is in view if half of it is on the cloth, or it fills half of the cloth. So an offset that's too long for the cloth is a conflict.
+- An alignment can't be met by leaving a block off the cloth: at least one A, and the B that it meets, have to be *in view*. A block is in view if half of it is on the cloth, or it fills half of the cloth. So a lone meeting may be cut in half at the cloth's edge, and an offset that's too long for the cloth is a conflict.
+- Weaving begins with the first block that she entered, and stops at the last cut. What comes before the first cut is waste. Loom waste and shrinkage aren't counted.
 - The top of the cloth falls wherever saves weaving, which may be partway through a block.
 - Pieces are never turned upside down, since that would reverse the motifs.
 - If the starting points can be chosen in very many ways, or some neighbors have no alignment, not all choices are tried. The output then says that the weaving is the least found.
