@@ -154,3 +154,38 @@ test "the longest cloth of the shortest blocks gets its marks" with scenarios {
     expect result.stdout.contains("Only the top 1 cm of 1000000 cm is drawn")
   })
 }
+
+// Line 7 aligns a pattern of one block with another.
+fn two_blocks(length: Str, leader: Str, partner: Str) -> Text {
+  "length {length}\npattern p\nblock a {leader}\npattern q\nblock b {partner}\n"
+    + "strips p q\nalign p a with q b\n"
+}
+
+test "a repeat that's over 100,000 times its partner's is refused" with scenarios {
+  with_tool(() => {
+    for (length, repeat) in [("120", "10.0001"), ("1000000", "1000000")] {
+      stderr = "kente: line 7: pattern 'p' repeats every {repeat} cm,"
+        + " which is more than 100,000 times the 0.0001 cm of pattern 'q'\n"
+      expect run_command("-", input: two_blocks(length, repeat, "0.0001"))
+        == CommandResult { exit_code: 2, stderr }
+    }
+  })
+}
+
+test "a length that would be refused isn't offered" with scenarios {
+  with_tool(() => {
+    // A length of 1 would line up too, and is rounder.
+    stdout = """
+      This alignment can't hold along the whole cloth:
+        line 7: the start of every a on strip 1 is level with the start of some b on strip 2
+        Pattern p repeats every 100001 cm, but q every 1.5 cm.
+
+      To make every alignment hold, change:
+        line 5: b in pattern q, from 1.5 to 1.375 cm
+      You would then weave 800000 cm. Edit the design and run it again for the cutting marks.
+
+      """
+    expect run_command("-", input: two_blocks("400000", "100001", "1.5 adjustable 1 to 1.5"))
+      == CommandResult { exit_code: 1, stdout }
+  })
+}
