@@ -143,3 +143,30 @@ test "a change is offered just if some length that she could type would do" (see
       == has_workable_length(design, pattern, block, leeway)
   }
 }
+
+test "an offer can be typed in, and is made just if such a change would do" (seed: u64) {
+  var rng = random.new(seed)
+
+  // Only a length of 1 lets q meet r, and p may then be too long for q.
+  (shortest, typed) = (99_999 + rng.below(3), 100_001 + rng.below(2))
+  strips = if rng.chance(0.5) { "p q r" } else { "r q p" }
+  design = reader.read_design("""
+    length 5
+    pattern p
+      block a {typed} adjustable {shortest} to {typed}
+    pattern q
+      block a 1.5 adjustable 1 to 1.5
+    pattern r
+      block a 1
+    strips {strips}
+    align p a with q a
+    align q a with r a
+    """)
+  var page = Page.new(advise(design, trial_limit: 20))
+  is_offered = page.accept("To make every alignment hold, change:") is not none
+  expect is_offered == (shortest <= 100_000)
+  if is_offered {
+    edited = reader.read_design(weaver.design_file(follow_offer(edit page, design)))
+    expect edited.patterns.map(pattern => pattern.repeat()) == ["100000", "1", "1"].map(measured)
+  }
+}

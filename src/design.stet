@@ -90,6 +90,18 @@ pub fn Alignment.leads_from_left(self) -> Bool { @leader.strip < @partner.strip 
 
 pub fn Design.pattern_of(self, strip: Size) -> read Pattern { @patterns[@strips[strip]] }
 
+// The solver lists each way that a leader's repeat can meet its partner's, so there's a limit.
+pub spec fn Design.is_in_proportion(self, alignment: Alignment) -> Bool {
+  leading = @repeat_on(alignment.leader.strip)
+  following = @repeat_on(alignment.partner.strip)
+  if leading is some(long) and following is some(short) { long <= 100_000 * short }
+}
+
+spec fn Design.repeat_on(self, strip: Int) -> Int? {
+  pattern = try @patterns.get(try @strips.get(strip))
+  pattern.blocks.sum(block => block.length)
+}
+
 // A piece as it's cut, with both its hems.
 pub fn Design.cut_length(self) -> Int { @length + 2 * @hem }
 

@@ -32,6 +32,10 @@ type DraftPattern { name: Text, blocks: List<Block>, line: Int }
 type Mention { name: Text, line: Int }
 
 pub fn read_design(text: Str) -> Design {
+  claim if succeeds {
+    every each in result.alignments { result.is_in_proportion(each) }
+  }
+
   var draft = Draft {}
   for index, line in text.trim_prefix("\u{FEFF}").lines() {
     var statement = Statement.new(line, index + 1)

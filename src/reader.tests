@@ -93,3 +93,24 @@ expect refusal("") == "0: there's no 'length' line"
 expect refusal("length 9") == "0: there's no 'strips' line"
 expect refusal("hem -1") == "1: a hem can't be negative"
 expect refusal("block a 1") == "1: a block has to follow a 'pattern' line"
+
+test "the first line whose leader repeats over 100,000 times as long is refused" (seed: u64) {
+  var rng = random.new(seed)
+  short = 10 * rng.between(1, 99_999)
+  long = 100_000 * short + 10 * rng.between(-1, 1)
+  part = 10 * rng.between(1, long / 10 - 1)
+  range = if rng.chance(0.5) { "adjustable 0.0001 to 1000000" } else { "" }
+  var text = "length 9\nstrips p q p\n"
+    + "pattern p\nblock a {weaver.typed(part)} {range}\nblock b {weaver.typed(long - part)}\n"
+    + "pattern q\nblock a {weaver.typed(short)} {range}\n"
+
+  // The long repeat is named first in the first two of these.
+  statements = ["p a with q a", "3 b with 2 a", "q a with p a", "2 a with 1 b"]
+  chosen = List.filled_by(3, _ => rng.below(4))
+  for each in chosen { text.add("align {statements[each]}\n") }
+  if long > 100_000 * short and chosen.find_where(each => each < 2) is some(first) {
+    expect refusal(text).starts_with("{8 + first}: pattern 'p' repeats every")
+  } else {
+    expect refusal(text) == "accepted"
+  }
+}

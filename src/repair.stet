@@ -64,6 +64,10 @@ pub fn settle(design: Design, step: Length, trial_limit: Int) -> Remedy {
 }
 
 fn settles(design: Design, proposed: [Change]) -> Bool {
+  claim if result and changes.apply(design, proposed) returns changed {
+    every each in changed.alignments { changed.is_in_proportion(each) }
+  }
+
   solver.solve(changes.apply(design, proposed)) is :solved(_)
 }
 
