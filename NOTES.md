@@ -1,7 +1,7 @@
 # Notes
 
 ## Open questions
-- **Should an alignment between wildly different repeats be refused?** We accept it, since the spec gives no limit. But the solver lists each way that the long repeat can meet the short one, so a repeat of 1000000 that's aligned with one of 0.0001 takes all of the machine's memory, and prints no marks. The alternative is to refuse a ratio above about a million to one.
+None.
 
 ## What must always hold
 1. Every alignment that I asked for holds from the top of the cloth to the bottom, and never by leaving either of its blocks off the cloth.
@@ -9,7 +9,7 @@
 3. Each strip of my cloth gets one piece, of the full length and the right pattern, and no two pieces overlap.
 4. My motifs are never reordered.
 5. A block's length changes only if I marked it adjustable, and only within the range that I gave.
-6. I'm told of a conflict only if there really is no way to cut, and a change that I'm offered really settles it.
+6. I'm told of a conflict only if there really is no way to cut, and when I type in a change that I'm offered, I get cutting marks, and never a refusal or another conflict.
 7. The page that I cut by is true: its marks, its Begins column and its preview are those of the plan.
 
 ## Other rules
@@ -21,6 +21,7 @@
 - Pieces are never turned upside down, since that would reverse the motifs.
 - If the starting points can be chosen in very many ways, or some neighbors have no alignment, not all choices are tried. The output then says that the weaving is the least found.
 - An adjustable block is changed only to settle a conflict, and never just to save weaving. A change is only offered, with no cutting marks until she makes it.
+- Lengths that would be refused for their repeats don't count as a change that settles a conflict.
 - Each `block` line is adjusted separately, even if another has the same name.
 - New lengths are first tried in steps of the largest length that divides 0.5 and every block length, range end and offset. So a range that ends in 12.1 gives steps of 0.1. If no change in those steps works, they're halved for as long as four decimal places allow, and last of all they're 0.0001.
 - If changing one block is enough in the steps that are being tried, the smallest such change is offered. Otherwise several blocks change, and each of those changes is needed, but they may not be the fewest.

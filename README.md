@@ -53,7 +53,7 @@ Sew each piece with its `From` end at the top. To see a conflict, make nkyimkyim
     To make every alignment hold, change:
       line 12: adwen in pattern green, from 20 to 22 cm
 
-It exits with 0 for a plan, 1 for a conflict, 2 for a design that can't be read, and 3 if output was lost, or 141 if it was piped to a program that stopped reading. It never writes to your file.
+It exits with 0 for a plan, 1 for a conflict, 2 for a design that can't be read or is refused, and 3 if output was lost, or 141 if it was piped to a program that stopped reading. It never writes to your file.
 
 ## Writing a design
 
@@ -76,7 +76,7 @@ Names are single words, and capitals don't matter. Numbers go up to 1000000, wit
 
 The preview stops after 10,000 rows of blocks, or fewer on a cloth of over 100 strips, and then says how much it drew.
 
-One kind of design is too much for the solver: a block that's aligned with a pattern whose repeat is vastly shorter than its own. At a million to one, each such seam takes about a second and 300 MB, and far beyond that memory runs out.
+A design is refused if the repeat on the side that an `align` line names first is more than 100,000 times the repeat on its other side. That goes by the lengths as typed, whatever their ranges.
 
 The search for a change usually takes a few seconds at most. On a hard design it gives up, typically after 10 to 30 seconds, and says so.
 

@@ -90,7 +90,10 @@ pub fn Alignment.leads_from_left(self) -> Bool { @leader.strip < @partner.strip 
 
 pub fn Design.pattern_of(self, strip: Size) -> read Pattern { @patterns[@strips[strip]] }
 
-// The solver lists each way that a leader's repeat can meet its partner's, so there's a limit.
+// How many times its partner's repeat a leader's may be. The solver lists each way that they can
+// meet, and would run out of memory.
+pub const max_ratio = 100_000
+
 pub spec fn Design.is_in_proportion(self, alignment: Alignment) -> Bool {
   leading = @repeat_on(alignment.leader.strip)
   following = @repeat_on(alignment.partner.strip)
@@ -100,6 +103,13 @@ pub spec fn Design.is_in_proportion(self, alignment: Alignment) -> Bool {
 spec fn Design.repeat_on(self, strip: Int) -> Int? {
   pattern = try @patterns.get(try @strips.get(strip))
   pattern.blocks.sum(block => block.length)
+}
+
+pub fn Design.exceeds_ratio(self, alignment: Alignment) -> Bool {
+  claim result == not @is_in_proportion(alignment)
+
+  @pattern_of(alignment.leader.strip).repeat().ceil_div(max_ratio)
+    > @pattern_of(alignment.partner.strip).repeat()
 }
 
 // A piece as it's cut, with both its hems.

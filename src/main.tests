@@ -189,3 +189,12 @@ test "a length that would be refused isn't offered" with scenarios {
       == CommandResult { exit_code: 1, stdout }
   })
 }
+
+test "exactly 100,000 times is accepted, and so is a short repeat that leads" with scenarios {
+  with_tool(() => {
+    for (leader, partner) in [("100000", "1"), ("1", "1000000")] {
+      result = run_command("-", input: two_blocks("1", leader, partner))
+      expect result.exit_code == 0 and result.stdout.contains("waste 0 = 2 cm woven")
+    }
+  })
+}

@@ -1,6 +1,6 @@
 // Reads a design file. README.md describes its statements.
 import unicode
-import ./design { Alignment, Block, Design, Leeway, Pattern, Place, Point }
+import ./design { Alignment, Block, Design, Leeway, Pattern, Place, Point, max_ratio }
 import ./lengths { Allowance, Length, Offset }
 
 // `line` is none if the mistake is that something was left out.
@@ -44,7 +44,21 @@ pub fn read_design(text: Str) -> Design {
     if statement.words.first() is some(extra) { fail statement.mistake("didn't expect '{extra}'") }
   }
 
-  draft.finish()
+  design = draft.finish()
+  for alignment in design.alignments {
+    if design.exceeds_ratio(alignment) { fail out_of_proportion(design, alignment) }
+  }
+
+  design
+}
+
+fn out_of_proportion(design: Design, alignment: Alignment) -> Mistake {
+  long = design.pattern_of(alignment.leader.strip)
+  short = design.pattern_of(alignment.partner.strip)
+  message = "pattern '{long.name}' repeats every {design.measure(long.repeat())},"
+    + " which is more than {max_ratio.with_commas()} times"
+    + " the {design.measure(short.repeat())} of pattern '{short.name}'"
+  Mistake { line: alignment.line, message }
 }
 
 fn is_same_name(a: Str, b: Str) -> Bool { unicode.name_key(a) == unicode.name_key(b) }

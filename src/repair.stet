@@ -68,13 +68,22 @@ fn settles(design: Design, proposed: [Change]) -> Bool {
     every each in changed.alignments { changed.is_in_proportion(each) }
   }
 
-  solver.solve(changes.apply(design, proposed)) is :solved(_)
+  obstacle(changes.apply(design, proposed)) is none
+}
+
+// What keeps this design from getting its marks. It may be one that the reader would refuse.
+fn obstacle(design: Design) -> Impasse? {
+  if design.alignments.first_where(each => design.exceeds_ratio(each)) is some(refused) {
+    return Impasse { seam: refused.seam(), unmet: design.alignments.size }
+  }
+
+  if solver.solve(design) is :stuck(impasse) { impasse } else { none }
 }
 
 fn search(design: Design, step: Length, take budget: Budget) -> Remedy {
   claim if result is :settled(found) and settles(design, found) returns is_settled { is_settled }
 
-  :stuck(first_impasse) = solver.solve(design) else return :settled([])
+  first_impasse = obstacle(design) else return :settled([])
   var tried = Set<List<Change>>(), queue = Heap<Trial>()
   queue.push(Trial { changes: [], impasse: first_impasse, rank: (0, 0, 0) }, goes_first)
   while queue.pop(goes_first) is some(trial) {
@@ -87,8 +96,7 @@ fn search(design: Design, step: Length, take budget: Budget) -> Remedy {
         if not tried.add(copy combined) { continue }
         if not budget.spend_try() { return :gave_up }
         changed = changes.apply(design, combined)
-        :stuck(impasse) =
-          solver.solve(changed) else return :settled(without_needless(design, combined))
+        impasse = obstacle(changed) else return :settled(without_needless(design, combined))
 
         total = combined.sum(each => (each.length - each.original(design).length).abs())
         rank = (impasse.unmet, Int(combined.size), total)
@@ -116,7 +124,8 @@ fn has_rigid_conflict(design: Design) -> Bool {
 fn suspects(design: Design, trial: Trial) -> List<Change> {
   seam = trial.impasse.seam
   at_seam = design.alignments.filter(alignment => alignment.seam() == seam)
-  is_local = not solver.can_hold(changes.apply(design, trial.changes), at_seam)
+  changed = changes.apply(design, trial.changes)
+  is_local = obstacle(Design { ..changed, alignments: at_seam }) is not none
   involved = Set.of(if is_local { design.strips[seam..seam + 2] } else { design.strips[seam..] })
   var found = List<Change>()
   for pattern in involved {

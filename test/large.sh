@@ -56,3 +56,9 @@ test "$code" = 1
 grep -qF 'b in pattern q, from 0.0002 to 0.0001 cm' out
 finest 0.0001 | "$PROGRAM" - > out
 grep -qF 'waste 0.0001 = 9000000.0001 cm woven' out
+
+# The repeats are as unequal as they may be.
+printf 'length 2\npattern p\nblock a 100000\npattern q\nblock b 1\nstrips p q\nalign p a with q b\n' |
+  "$PROGRAM" - > out
+grep -qF 'In all: pieces 4 + hems 0 + waste 0 = 4 cm woven' out
+grep -qF 'No other way to cut needs less weaving.' out
