@@ -170,3 +170,55 @@ test "an offer can be typed in, and is made just if such a change would do" (see
     expect edited.patterns.map(pattern => pattern.repeat()) == ["100000", "1", "1"].map(measured)
   }
 }
+
+// Pairs of a babadua and a plain block, which may change by 2.
+fn eight_blocks(name: Str, pairs: [(Int, Int)]) -> Text {
+  var text = "pattern {name}\n"
+  for (babadua, plain) in pairs {
+    text.add("block babadua {babadua}\nblock plain {plain} adjustable {plain - 2} to {plain + 2}\n")
+  }
+
+  text
+}
+
+fn advice_for_eight(p: [(Int, Int)], q: [(Int, Int)], strips: Str) -> Text {
+  text = "length 360\nhem 2\n{eight_blocks("p", p)}{eight_blocks("q", q)}strips {strips}\n"
+    + "align p babadua middle with q plain middle"
+  advise(reader.read_design(text), trial_limit: 1_000)
+}
+
+test "a change is offered though it needs all eight adjustable blocks" {
+  p = [(8, 4), (7, 6), (4, 4), (5, 9)]
+  q = [(8, 7), (9, 6), (6, 4), (6, 7)]
+  expect advice_for_eight(p, q, "p q") == """
+    To make every alignment hold, change:
+      line 5: plain in pattern p, from 4 to 6 cm
+      line 7: plain in pattern p, from 6 to 4 cm
+      line 9: plain in pattern p, from 4 to 6 cm
+      line 11: plain in pattern p, from 9 to 7 cm
+      line 14: plain in pattern q, from 7 to 5 cm
+      line 16: plain in pattern q, from 6 to 4 cm
+      line 18: plain in pattern q, from 4 to 3 cm
+      line 20: plain in pattern q, from 7 to 6 cm
+    You would then weave 734.5 cm. Edit the design and run it again for the cutting marks.
+
+    """
+}
+
+test "a change is offered though it needs all eight adjustable blocks, and halves" {
+  p = [(9, 4), (4, 9), (6, 5), (5, 5)]
+  q = [(9, 4), (9, 9), (8, 4), (8, 7)]
+  expect advice_for_eight(p, q, "p q p q") == """
+    To make every alignment hold, change:
+      line 5: plain in pattern p, from 4 to 6 cm
+      line 7: plain in pattern p, from 9 to 8.5 cm
+      line 9: plain in pattern p, from 5 to 7 cm
+      line 11: plain in pattern p, from 5 to 4.5 cm
+      line 14: plain in pattern q, from 4 to 2 cm
+      line 16: plain in pattern q, from 9 to 7 cm
+      line 18: plain in pattern q, from 4 to 2 cm
+      line 20: plain in pattern q, from 7 to 5 cm
+    You would then weave 1535 cm. Edit the design and run it again for the cutting marks.
+
+    """
+}
