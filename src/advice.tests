@@ -1,5 +1,5 @@
 import random
-import ./design { Leeway }
+import ./design { Leeway, Point }
 import ./model
 import ./page { Page, measured }
 import ./reader
@@ -221,4 +221,47 @@ test "a change is offered though it needs all eight adjustable blocks, and halve
     You would then weave 1535 cm. Edit the design and run it again for the cutting marks.
 
     """
+}
+
+// Types the offer in, and expects cutting marks at which everything lines up.
+fn expect_working_offer(design: Design, trial_limit: Int) {
+  var page = Page.new(advise(design, trial_limit))
+  _ = page.read("To make every alignment hold, change:")
+  edited = reader.read_design(weaver.design_file(follow_offer(edit page, design)))
+  made = plan.make(edited) else panic("the change settles nothing")
+  expect edited.alignments.all(alignment => model.lines_up(edited, alignment, made.marks))
+}
+
+fn halves(count: Int) -> Text { weaver.typed(count * 50_000) }
+
+// A plain block whose range is 4 wide, and has this many halves somewhere in it.
+fn mismeasured(edit rng: random.Rng, right: Int) -> Text {
+  shortest = rng.between(max(right - 8, 1), right)
+  typed = shortest + rng.between(0, 8)
+  "block plain {halves(typed)} adjustable {halves(shortest)} to {halves(shortest + 8)}\n"
+}
+
+test "two patterns of eight blocks that once lined up can be made to again" (seed: u64) {
+  var rng = random.new(seed)
+
+  // These are in halves. Each of q's babadua takes up what's left between two meetings.
+  babadua = List.filled_by(4, _ => 2 * rng.between(4, 9))
+  plain = List.filled_by(4, _ => rng.between(8, 18))
+  met = List.filled_by(4, _ => 2 * rng.between(2, 7))
+  (leader, partner) = (rng.below(3), rng.below(3))
+  var p = "pattern p\n", q = "pattern q\n"
+  for index in 0..4 {
+    next = (index + 1) % 4
+    apart = plain[index] + (babadua[index] * (2 - leader) + babadua[next] * leader) / 2
+    left = apart - (met[index] * (2 - partner) + met[next] * partner) / 2
+    p.add("block babadua {halves(babadua[index])}\n{mismeasured(edit rng, plain[index])}")
+    q.add("{mismeasured(edit rng, met[index])}block babadua {halves(left)}\n")
+  }
+
+  text = "length {halves(rng.between(40, 800))}\nhem 2\n{p}{q}"
+    + "strips {"p q ".repeat(rng.between(1, 12))}\n"
+    + "align p babadua {Point.all[leader].name} with q plain {Point.all[partner].name}"
+    + " offset {halves(rng.between(-10, 10))}"
+  design = reader.read_design(text)
+  if plan.make(design) is none { expect_working_offer(design, 20) }
 }
