@@ -51,3 +51,8 @@ pub fn apply(design: Design, changes: [Change]) -> Design {
 
   Design { ..design, patterns }
 }
+
+pub type Remedy =
+  | settled(List<Change>)
+  | impossible  // every combination that could help was tried, in these steps
+  | gave_up

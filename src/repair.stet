@@ -4,16 +4,11 @@
 // that has a part in its impasse. Trials that get further across the cloth go first, so separate
 // conflicts are settled one after another, and not by trying all their combinations.
 import ./budget { Budget }
-import ./changes { Change }
+import ./changes { Change, Remedy }
 import ./design { Design }
 import ./fitting
 import ./lengths { Length, finest_typed }
 import ./solver { Impasse }
-
-pub type Remedy =
-  | settled(List<Change>)
-  | impossible  // every combination that could help was tried, in these steps
-  | gave_up
 
 // The combinations grow exponentially with the adjustable blocks. This many take about a second.
 pub const max_trials = 200_000

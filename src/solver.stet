@@ -7,7 +7,8 @@
 // so only a few *shifts* between two neighbors are worth trying. Under each, a leader block either
 // meets a partner or has to stay off the cloth, which leaves spans of starts. Alignments only tie
 // neighbors, so one pass from right to left narrows these to the starts that suit the whole cloth.
-import ./design { Alignment, Design, Place }
+import ./design { Alignment, Design }
+import ./places { Marked, both_in_view, marked }
 import ./spans { Span }
 
 // The strip on a seam's left may have any of these starts, if the one on its right starts `shift`
@@ -64,24 +65,6 @@ pub fn every_start(design: Design, strip: Size) -> Span {
   Span { from: 0, to: design.pattern_of(strip).repeat() }
 }
 
-// The blocks that a place names, within one repeat.
-type Marked { repeat: Int, blocks: List<MarkedBlock> }
-type MarkedBlock { begins: Int, length: Int, point: Int }
-
-fn marked(design: Design, place: Place) -> Marked {
-  var blocks = List<MarkedBlock>(), begins = 0
-  for block in design.pattern_of(place.strip).blocks {
-    if block.name == place.block {
-      point = begins + place.point.depth(block.length)
-      blocks.push(MarkedBlock { begins, length: block.length, point })
-    }
-
-    begins += block.length
-  }
-
-  Marked { repeat: begins, blocks }
-}
-
 // Solves the remainder equation for each partner, and each leader that could be the first on the
 // cloth. Both starts are kept within their first repeat.
 fn shifts(design: Design, alignment: Alignment) -> List<Int> {
@@ -98,18 +81,6 @@ fn shifts(design: Design, alignment: Alignment) -> List<Int> {
   }
 
   found.keys()
-}
-
-// The point of each block, the first two times that it reaches past the hem. A piece may start too
-// late to show the first of them.
-fn Marked.first_points(self, hem: Int) -> List<Int> {
-  var points = List<Int>()
-  for block in @blocks {
-    turn = (hem - block.begins - block.length).floor_div(@repeat) + 1
-    points.extend([turn * @repeat + block.point, (turn + 1) * @repeat + block.point])
-  }
-
-  points
 }
 
 // Keeps just the starts at which this alignment holds.
@@ -173,15 +144,10 @@ fn sightings(design: Design, alignment: Alignment) -> Map<Int, List<Span>> {
   var found = Map<Int, List<Span>>()
   for leader in leaders.blocks {
     for partner in partners.blocks {
-      // How far the partner begins below the leader, if they meet.
-      below = (leader.point - leader.begins) + alignment.offset - (partner.point - partner.begins)
-      [tops] = spans.intersection(
-        [in_view(leader, design.length)],
-        [in_view(partner, design.length).shifted(below)],
-      ) else continue
+      tops = both_in_view(leader, partner, alignment.offset, design.length) else continue
 
       // The first turn that's in view is this one or the next, depending on the start.
-      starts = tops.shifted(leader.begins - design.hem)
+      starts = tops.shifted(-design.hem)
       first = (-starts.to).floor_div(leaders.repeat) + 1
       for turn in first..=first + period {
         woven = turn * leaders.repeat
@@ -199,11 +165,4 @@ fn sightings(design: Design, alignment: Alignment) -> Map<Int, List<Span>> {
 // Whether the cloth is long enough to have a leader and its partner both in view.
 pub fn has_room_for(design: Design, alignment: Alignment) -> Bool {
   not sightings(design, alignment).is_empty()
-}
-
-// Where the top of the cloth may be, measured from the block's beginning, for half of the block to
-// show or for it to fill half of the cloth.
-fn in_view(block: MarkedBlock, cloth_length: Int) -> Span {
-  enough = min(block.length, cloth_length).ceil_div(2)
-  Span { from: enough - cloth_length, to: block.length - enough + 1 }
 }

@@ -1,5 +1,5 @@
 import random
-import ./design { Block, Pattern, Point }
+import ./design { Block, Pattern, Place, Point }
 import ./model
 import ./reader
 
