@@ -11,6 +11,7 @@ None.
 5. A block's length changes only if I marked it adjustable, and only within the range that I gave.
 6. I'm told of a conflict only if there really is no way to cut, and when I type in a change that I'm offered, I get cutting marks, and never a refusal or another conflict.
 7. The page that I cut by is true: its marks, its Begins column and its preview are those of the plan.
+8. Within the bounds that README.md gives, if a change settles my conflict, I'm offered one.
 
 ## Other rules
 - An alignment goes one way. "A with B" means that every A meets a B, and there may be other Bs between them. To have both ways, she writes both.
@@ -25,6 +26,6 @@ None.
 - Each `block` line is adjusted separately, even if another has the same name.
 - New lengths are first tried in steps of the largest length that divides 0.5 and every block length, range end and offset. So a range that ends in 12.1 gives steps of 0.1. If no change in those steps works, they're halved for as long as four decimal places allow, and last of all they're 0.0001.
 - If changing one block is enough in the steps that are being tried, the smallest such change is offered. Otherwise several blocks change, and each of those changes is needed, but they may not be the fewest.
-- After 200,000 combinations of lengths in one size of step, or 10 seconds, the search makes one attempt to solve for them all at once, which gets 10 seconds too. So a slower machine may give up sooner. What that attempt offers is needed, but may not be the smallest. If it fails too, the search tries no finer steps, and says that there may still be a change.
+- After 200,000 combinations of lengths in one size of step, or 10 seconds, the search makes one attempt to solve for them all at once, which gets 10 seconds too. So a slower machine may give up sooner. What that attempt offers is needed, but may not be the smallest. If it fails too, and the design is two small patterns that are aligned in just one way, every combination is tried, with no limit on time. Otherwise the search tries no finer steps, and says that there may still be a change.
 - The preview has a row for each level at which a block begins, up to 10,000 of them, or 1,000,000 divided by the number of strips if that's fewer. It then says how much of the cloth it drew. The marks are always printed in full.
 - A block's name is printed as it's first spelled in the file.

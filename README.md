@@ -78,7 +78,14 @@ The preview stops after 10,000 rows of blocks, or fewer on a cloth of over 100 s
 
 A design is refused if the repeat on the side that an `align` line names first is more than 100,000 times the repeat on its other side. That goes by the lengths as typed, whatever their ranges.
 
-The search for a change usually takes a few seconds at most. On a hard design it gives up, typically after 10 to 30 seconds, and says so.
+## When a change is offered
+
+If a change in steps of 0.5 settles your conflict, you're offered one, at least for every design with:
+- two patterns of up to eight blocks each, on up to 24 alternating strips, and one `align` line that names both patterns;
+- up to four adjustable blocks in each pattern, with ranges up to 4 wide;
+- only multiples of 0.5, repeats up to 100, and a cloth up to 400 long.
+
+The search usually takes a few seconds at most. Outside these bounds it may give up, typically after 10 to 30 seconds, and says so.
 
 ## How sure it is
 

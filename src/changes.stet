@@ -9,6 +9,11 @@ pub fn Change.original(self, design: Design) -> read Block {
   design.patterns[@pattern].blocks[@block]
 }
 
+// How much these changes add and take away in all.
+pub fn amount(design: Design, changes: [Change]) -> Int {
+  changes.sum(change => (change.length - change.original(design).length).abs())
+}
+
 pub fn may_become(block: Block, length: Int) -> Bool {
   block.leeway is some(leeway) and leeway.shortest <= length <= leeway.longest
 }

@@ -32,6 +32,12 @@ pub data Design {
   alignments: List<Alignment>,
 }
 
+// By how many of these steps the block may be shortened, and by how many lengthened.
+pub fn Block.steps_of_leeway(self, step: Length) -> (Int, Int) {
+  leeway = @leeway else return (0, 0)
+  ((@length - leeway.shortest) / step, (leeway.longest - @length) / step)
+}
+
 pub fn Pattern.repeat(self) -> Int {
   claim result > 0
 

@@ -51,10 +51,10 @@ fn adjustable_blocks(design: Design, step: Length) -> List<Unknown> {
   var found = List<Unknown>()
   for pattern in 0..design.patterns.size {
     for block, given in design.patterns[pattern].blocks {
-      leeway = given.leeway else continue
-      low = (leeway.shortest - given.length).ceil_div(step)
-      high = (leeway.longest - given.length).floor_div(step)
-      found.push(Unknown { pattern, block, length: given.length, steps: Bounds { low, high } })
+      if given.leeway is none { continue }
+      (shorter, longer) = given.steps_of_leeway(step)
+      steps = Bounds { low: -shorter, high: longer }
+      found.push(Unknown { pattern, block, length: given.length, steps })
     }
   }
 

@@ -218,3 +218,20 @@ pub fn least_weaving(design: Design, layout: [Int]) -> Int {
 
   woven
 }
+
+// Every design that the model's adjustable blocks allow, with how much each block was changed by.
+pub fn variations(design: Design) -> List<(Design, List<Int>)> {
+  var found: List<(Design, List<Int>)> = [(design, [])]
+  for p, pattern in design.patterns {
+    for b, block in pattern.blocks {
+      if block.leeway is none { continue }
+      found = found.flat_map(((earlier, amounts)) => [2, 4, 6].map(length => {
+        var varied = earlier
+        varied.patterns[p].blocks[b].length = length
+        (varied, (amounts + [(length - block.length).abs()]).filter(amount => amount > 0))
+      }))
+    }
+  }
+
+  found
+}

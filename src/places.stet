@@ -20,6 +20,15 @@ pub fn marked(design: Design, place: Place) -> Marked {
   Marked { repeat: begins, blocks }
 }
 
+pub fn MarkedBlock.ends(self) -> Int { @begins + @length }
+
+// Counts on through later repeats, or back through earlier ones.
+pub fn Marked.nth(self, index: Int) -> MarkedBlock {
+  block = @blocks[index.floor_mod(@blocks.size)]
+  woven = index.floor_div(@blocks.size) * @repeat
+  MarkedBlock { ..block, begins: woven + block.begins, point: woven + block.point }
+}
+
 // The point of each block, the first two times that it reaches past the hem. A piece may start too
 // late to show the first of them.
 pub fn Marked.first_points(self, hem: Int) -> List<Int> {

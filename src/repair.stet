@@ -8,6 +8,7 @@ import ./changes { Change, Remedy }
 import ./design { Design }
 import ./fitting
 import ./lengths { Length, finest_typed }
+import ./matching
 import ./solver { Impasse }
 
 // The combinations grow exponentially with the adjustable blocks. This many take about a second.
@@ -54,7 +55,13 @@ pub fn settle(design: Design, step: Length, trial_limit: Int) -> Remedy {
   if searched is not :gave_up { return searched }
 
   // The search changes few blocks, which is better advice, but it can't get as far as many.
-  proposed = fitting.propose(design, step, Budget.new(trial_limit)) else return :gave_up
+  if fitting.propose(design, step, Budget.new(trial_limit)) is some(fitted)
+      and settles(design, fitted) {
+    return :settled(without_needless(design, fitted))
+  }
+
+  matched = matching.propose(design, step)
+  :settled(proposed) = matched else return matched
   if settles(design, proposed) { :settled(without_needless(design, proposed)) } else { :gave_up }
 }
 
@@ -93,8 +100,7 @@ fn search(design: Design, step: Length, take budget: Budget) -> Remedy {
         changed = changes.apply(design, combined)
         impasse = obstacle(changed) else return :settled(without_needless(design, combined))
 
-        total = combined.sum(each => (each.length - each.original(design).length).abs())
-        rank = (impasse.unmet, Int(combined.size), total)
+        rank = (impasse.unmet, Int(combined.size), changes.amount(design, combined))
         queue.push(Trial { changes: combined, impasse, rank }, goes_first)
       }
     }

@@ -2,30 +2,13 @@ import random
 import ./model
 import ./reader
 
-// Every design that the model's adjustable blocks allow, with how much each block was changed by.
-fn variations(design: Design) -> List<(Design, List<Int>)> {
-  var found: List<(Design, List<Int>)> = [(design, [])]
-  for p, pattern in design.patterns {
-    for b, block in pattern.blocks {
-      if block.leeway is none { continue }
-      found = found.flat_map(((earlier, amounts)) => [2, 4, 6].map(length => {
-        var varied = earlier
-        varied.patterns[p].blocks[b].length = length
-        (varied, (amounts + [(length - block.length).abs()]).filter(amount => amount > 0))
-      }))
-    }
-  }
-
-  found
-}
-
 // The solver judges each variation here, and is itself compared with the model in solver.tests.
 test "settles whatever can be settled, by the smallest single change if there is one" (seed: u64) {
   var rng = random.new(seed)
   for _ in 0..20 {
     design = model.small_design(edit rng)
     if solver.solve(design) is :solved(_) { continue }
-    workable = variations(design).filter(((varied, _)) => solver.solve(varied) is :solved(_))
+    workable = model.variations(design).filter(((varied, _)) => solver.solve(varied) is :solved(_))
     remedy = settle(design, 2, max_trials)
     :settled(found) = remedy else {
       expect remedy == :impossible and workable.is_empty()

@@ -1,0 +1,170 @@
+// Tries every combination of lengths for two patterns that are aligned in just one way.
+//
+// Such a cloth lines up if any two of its neighbors do, since a pattern's pieces can all start
+// alike. Each pattern has only thousands of *variants*, but there are millions of pairs of them. So
+// the leading variants are grouped by how far it is from one leader to the next, and each group
+// keeps just the variants of the other pattern that have a partner there. The same is then done for
+// the leader after that, until the cloth is filled or nothing is left.
+import ./changes { Change, Remedy }
+import ./design { Alignment, Block, Design, Place }
+import ./lengths { Length }
+import ./places { Marked, MarkedBlock, both_in_view, marked }
+
+// These limit the work, so that it needs no deadline. They allow for eight named blocks of which
+// four have nine lengths each, and for a cloth of 400 that has a leader every 0.5.
+const max_anchors = 8 * 9.pow(4)
+const max_leaders_on_cloth = 800
+
+// A pattern with one choice of lengths.
+type Variant { changes: List<Change>, marked: Marked }
+
+// The block of a variant that's to be in the topmost meeting on the cloth.
+type Anchor { variant: Size, block: Size }
+
+type Matcher { leading: List<Variant>, following: List<Variant>, offset: Int, cloth_length: Int }
+
+// Gives up at once on a design of another kind, or one that's too large.
+pub fn propose(design: Design, step: Length) -> Remedy {
+  alignment = sole_alignment(design) else return :gave_up
+  if not is_small_enough(design, alignment, step) { return :gave_up }
+  matcher = Matcher {
+    leading: variants(design, alignment.leader, step),
+    following: variants(design, alignment.partner, step),
+    offset: alignment.offset,
+    cloth_length: design.length,
+  }
+
+  found =
+    matcher.extend(anchors(matcher.leading), anchors(matcher.following), 1) else return :impossible
+  :settled(found.sorted_by(change => (change.pattern, change.block)))
+}
+
+// The alignment between two different patterns of which all the others are copies.
+fn sole_alignment(design: Design) -> Alignment? {
+  first = try design.alignments.first()
+  are_copies = design.alignments.all(other => {
+    is_alike(design, other.leader, first.leader)
+      and is_alike(design, other.partner, first.partner)
+      and other.offset == first.offset
+  })
+
+  are_different = design.strips[first.leader.strip] != design.strips[first.partner.strip]
+  if are_copies and are_different { first } else { none }
+}
+
+fn is_alike(design: Design, a: Place, b: Place) -> Bool {
+  design.strips[a.strip] == design.strips[b.strip] and a.block == b.block and a.point == b.point
+}
+
+fn is_small_enough(design: Design, alignment: Alignment, step: Length) -> Bool {
+  for place in [alignment.leader, alignment.partner] {
+    var count: Int = marked(design, place).blocks.size
+    for block in design.pattern_of(place.strip).blocks {
+      (shorter, longer) = block.steps_of_leeway(step)
+      count *= shorter + 1 + longer
+      if count > max_anchors { return false }
+    }
+  }
+
+  shortest_repeat = design.pattern_of(alignment.leader.strip).blocks
+    .sum(block => block.leeway?.shortest else block.length)
+  design.length * marked(design, alignment.leader).blocks.size
+    <= max_leaders_on_cloth * shortest_repeat
+}
+
+// Those that change least come first.
+fn variants(design: Design, place: Place, step: Length) -> List<Variant> {
+  pattern = design.strips[place.strip]
+  var choices: List<List<Change>> = [[]]
+  for block, given in design.patterns[pattern].blocks {
+    (shorter, longer) = given.steps_of_leeway(step)
+    var with_block = List<List<Change>>()
+    for steps in -shorter..=longer {
+      if steps == 0 { continue }
+      change = Change { pattern, block, length: given.length + steps * step }
+      with_block.append(choices.map(earlier => earlier + [change]))
+    }
+
+    choices.append(with_block)
+  }
+
+  choices.sorted_by(choice => (choice.size, changes.amount(design, choice))).map(choice => Variant {
+    changes: choice,
+    marked: marked(changes.apply(design, choice), place),
+  })
+}
+
+fn anchors(all: [Variant]) -> List<Anchor> {
+  var found = List<Anchor>()
+  for variant, each in all {
+    for block in 0..each.marked.blocks.size { found.push(Anchor { variant, block }) }
+  }
+
+  found
+}
+
+// The `met` leaders from each of these anchors on are spaced alike, and all have partners beside
+// any of the `partners`. Returns the changes for some pair that lines up along the whole cloth.
+fn Matcher.extend(self, leaders: [Anchor], partners: [Anchor], met: Int) -> List<Change>? {
+  if partners.is_empty() { return none }
+  if @cut_here(leaders, partners, met) is some(found) { return found }
+
+  // Once the cloth could begin below the anchor, the next anchor takes over.
+  unfinished = leaders.filter(anchor => @lowest_top(anchor, met) < @leader(anchor, 0).ends())
+  for distance, alike in unfinished.group_by(anchor => @distance(anchor, met)) {
+    meeting = partners.filter(anchor => @partner(anchor, distance) is not none)
+    if @extend(alike, meeting, met + 1) is some(found) { return found }
+  }
+
+  none
+}
+
+// Looks for a cloth that shows no leaders but those that are met, and has one meeting in view.
+fn Matcher.cut_here(self, leaders: [Anchor], partners: [Anchor], met: Int) -> List<Change>? {
+  long_enough = leaders.filter(anchor => @highest_top(anchor) <= @lowest_top(anchor, met))
+  if long_enough.is_empty() { return none }
+  for nth in 0..met {
+    // Whether a partner is in view depends only on its length, so one of each length will do.
+    distance = @distance(long_enough[0], nth)
+    var by_length = Map<Int, (Anchor, MarkedBlock)>()
+    for anchor in partners {
+      partner = @partner(anchor, distance) else panic("each of these leaders is met")
+      if not by_length.has(partner.length) { by_length[partner.length] = (anchor, partner) }
+    }
+
+    for anchor in long_enough {
+      for _, (other, partner) in by_length {
+        tops = both_in_view(@leader(anchor, nth), partner, @offset, @cloth_length) else continue
+        if @highest_top(anchor) < tops.to and tops.from <= @lowest_top(anchor, met) {
+          return @leading[anchor.variant].changes + @following[other.variant].changes
+        }
+      }
+    }
+  }
+
+  none
+}
+
+// The leader that comes `nth` after the anchor.
+fn Matcher.leader(self, anchor: Anchor, nth: Int) -> MarkedBlock {
+  @leading[anchor.variant].marked.nth(anchor.block + nth)
+}
+
+fn Matcher.distance(self, anchor: Anchor, nth: Int) -> Int {
+  @leader(anchor, nth).point - @leader(anchor, 0).point
+}
+
+// The partner that's this far below the anchor, as it is in the first repeat.
+fn Matcher.partner(self, anchor: Anchor, distance: Int) -> MarkedBlock? {
+  Marked { repeat, blocks } = @following[anchor.variant].marked
+  point = (blocks[anchor.block].point + distance) % repeat
+  blocks.first_where(block => block.point == point or block.point == point + repeat)
+}
+
+// How high the cloth may begin and still hide the leader before the anchor.
+fn Matcher.highest_top(self, anchor: Anchor) -> Int { @leader(anchor, -1).ends() }
+
+// How low it may begin and still hide the first leader that isn't known to be met.
+fn Matcher.lowest_top(self, anchor: Anchor, met: Int) -> Int {
+  @leader(anchor, met).begins - @cloth_length
+}

@@ -1,0 +1,67 @@
+import random
+import ./design { Leeway, Pattern, Point }
+import ./model
+import ./reader
+import ./solver
+
+// Two patterns of up to six blocks each, of which the first is always named a.
+fn two_patterns(edit rng: random.Rng) -> Design {
+  patterns = ["p", "q"].map(name => {
+    blocks = List.filled_by(rng.between(1, 6), index => {
+      var block = Block {
+        name: if index == 0 or rng.chance(0.5) { "a" } else { "b" },
+        length: 2 * rng.between(1, 7),
+      }
+
+      if block.length <= 6 and index % 2 == 0 { block.leeway = Leeway { shortest: 2, longest: 6 } }
+      block
+    })
+
+    Pattern { name, blocks }
+  })
+
+  alignment = Alignment {
+    leader: Place { strip: 0, block: "a", point: Point.all[rng.below(3)] },
+    partner: Place { strip: 1, block: "a", point: Point.all[rng.below(3)] },
+    offset: if rng.chance(0.5) { rng.between(-40, 40) } else { 0 },
+  }
+
+  length = rng.between(1, if rng.chance(0.5) { 40 } else { 150 })
+  Design { unit: "cm", length, hem: 1, patterns, strips: [0, 1], alignments: [alignment] }
+}
+
+test "finds a change just if trying every combination does" (seed: u64) {
+  var rng = random.new(seed)
+  for _ in 0..10 {
+    design = two_patterns(edit rng)
+    remedy = propose(design, 2)
+    if remedy is :settled(found) {
+      expect solver.solve(changes.apply(design, found)) is :solved(_)
+    } else {
+      expect remedy == :impossible
+      expect model.variations(design).all(((varied, _)) => solver.solve(varied) is :stuck(_))
+    }
+  }
+}
+
+test "whatever it says of a design of any kind is true" (seed: u64) {
+  var rng = random.new(seed)
+  for _ in 0..20 {
+    design = model.small_design(edit rng)
+    match propose(design, 2) {
+      :settled(found) => expect solver.solve(changes.apply(design, found)) is :solved(_)
+      :impossible => {
+        expect model.variations(design).all(((varied, _)) => solver.solve(varied) is :stuck(_))
+      }
+      :gave_up => {}
+    }
+  }
+}
+
+test "takes on the largest design that's promised" {
+  blocks = "block a 0.5\nblock a 2 adjustable 0.5 to 4.5\n".repeat(4)
+  design = reader.read_design(
+    "length 400\npattern p\n{blocks}pattern q\n{blocks}strips {"p q ".repeat(12)}\nalign q a with p a"
+  )
+  expect sole_alignment(design) is some(alignment) and is_small_enough(design, alignment, 50_000)
+}
