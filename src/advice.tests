@@ -165,12 +165,10 @@ test "a change is offered just if some length that she could type would do" (see
   }
 }
 
-test "an offer can be typed in, and is made just if such a change would do" (seed: u64) {
-  var rng = random.new(seed)
-
+test "an offer can be typed in, and is made just if such a change would do" {
   // Only a length of 1 lets q meet r, and p may then be too long for q.
-  (shortest, typed) = (99_999 + rng.below(3), 100_001 + rng.below(2))
-  strips = if rng.chance(0.5) { "p q r" } else { "r q p" }
+  (shortest, typed) = (each(99_999..=100_001), each(100_001, 100_002))
+  strips = each("p q r", "r q p")
   design = reader.read_design("""
     length 5
     pattern p
