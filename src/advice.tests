@@ -284,3 +284,25 @@ test "two patterns of eight blocks that once lined up can be made to again" (see
   design = reader.read_design(text)
   if plan.make(design) is none { expect_working_offer(design, 20) }
 }
+
+test "one block is changed however finely another was measured" {
+  (babadua, plain) = each(("3.3333", "46"), ("3", "46.3333"))
+  design = reader.read_design("""
+    length 120
+    pattern gold
+    block babadua 3.3333
+    block plain 46
+    pattern green
+    block babadua {babadua}
+    block plain 20 adjustable 10 to 50
+    strips gold green
+    align 1 babadua with 2 babadua
+    align 2 babadua with 1 babadua
+    """)
+  expect advise(design) == """
+    To make every alignment hold, change:
+      line 7: plain in pattern green, from 20 to {plain} cm
+    You would then weave 240 cm. Edit the design and run it again for the cutting marks.
+
+    """
+}
