@@ -306,3 +306,50 @@ test "one block is changed however finely another was measured" {
 
     """
 }
+
+test "a cloth that lined up until one block was mistyped gets an offer" (seed: u64) {
+  var rng = random.new(seed)
+
+  // Blocks are from 1 to 100 long. Either they're all round, or they're finely measured.
+  scale = if rng.chance(0.5) { 50_000 } else { 10 * rng.between(5_000, 33_333) }
+  var design = weaver.scaled(model.workable_design(edit rng).0, scale)
+  pattern = design.strips[rng.below(design.strips.size)]
+  edit blocks = design.patterns[pattern].blocks
+  for edit block in blocks {
+    if rng.chance(0.5) {
+      block.leeway = Leeway { shortest: block.length, longest: block.length + 500_000 }
+    }
+  }
+
+  edit mistyped = blocks[rng.below(blocks.size)]
+  typed = 100_000 * rng.between(1, 60)
+  mistyped.leeway = Leeway {
+    shortest: min(typed, mistyped.length),
+    longest: max(typed, mistyped.length),
+  }
+
+  mistyped.length = typed
+  if plan.make(design) is none { expect_working_offer(design, 20) }
+}
+
+test "a fine length for one block is offered, though round ones for many are given up on" (
+  seed: u64,
+) {
+  var rng = random.new(seed)
+
+  // Only a repeat of an eighth of p's is within reach.
+  repeat = 2 * rng.between(32, 35) + 1
+  design = reader.read_design("""
+    length 400
+    pattern p
+      block a {halves(repeat)}
+    pattern q
+      block a 1 adjustable 1 to 1.5
+      block b 1 adjustable 1 to 1.5
+      block c 2
+    strips {"p q ".repeat(rng.between(1, 12))}
+    align p a with q a
+    align p a middle with q a
+    """)
+  expect_working_offer(design, 2)
+}
