@@ -58,7 +58,7 @@ pub fn both_in_view(
 
 // Where the top of the cloth may be, measured from the block's beginning, for half of the block to
 // show or for it to fill half of the cloth.
-fn in_view(block: MarkedBlock, cloth_length: Int) -> Span {
+pub fn in_view(block: MarkedBlock, cloth_length: Int) -> Span {
   enough = min(block.length, cloth_length).ceil_div(2)
   Span { from: enough - cloth_length, to: block.length - enough + 1 }
 }
