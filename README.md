@@ -85,7 +85,9 @@ If a change in steps of 0.5 settles your conflict, you're offered one, at least 
 - up to four adjustable blocks in each pattern, with ranges up to 4 wide;
 - only multiples of 0.5, repeats up to 100, and a cloth up to 400 long.
 
-The search usually takes a few seconds at most. Outside these bounds it may give up, typically after 10 to 30 seconds, and says so.
+If giving one block any length that you could type is enough, you're offered a change, however finely you measured. That holds at least for up to 24 strips, with patterns of up to eight blocks, each between 1 and 100 long, and ranges whose widths total at most 100.
+
+Neither promise depends on how fast your machine is. The search usually takes a few seconds at most. Where neither applies it may give up, typically after 10 to 30 seconds, and says so.
 
 ## How sure it is
 

@@ -13,11 +13,20 @@ pub fn advise(design: Design, trial_limit: Int = repair.max_trials) -> Text {
   }
 
   var ruled_out: Length? = none
-  for step in repair.steps_for(design) {
+  steps = repair.steps_for(design)
+  for index, step in steps {
     match repair.settle(design, step, trial_limit) {
       :settled(found) => return offer(design, found)
       :impossible => ruled_out = step
-      :gave_up => return admit_giving_up(design, ruled_out)
+      :gave_up => {
+        // Finer steps give even more combinations, but one block can still be tried in them.
+        for finer in steps[index + 1..] {
+          remedy = repair.attempt(:one_block, design, finer, trial_limit)
+          if remedy is :settled(found) { return offer(design, found) }
+        }
+
+        return admit_giving_up(design, ruled_out)
+      }
     }
   }
 

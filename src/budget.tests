@@ -7,3 +7,9 @@ test "runs out of tries or of time, whichever is first" {
   _ = tasks.sleep(5s)
   expect not many.spend_try()
 }
+
+test "an unlimited one never runs out" {
+  var budget = Budget.unlimited()
+  _ = tasks.sleep(1h)
+  expect budget.spend_try()
+}

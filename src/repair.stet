@@ -1,14 +1,16 @@
-// Looks for new block lengths that settle every conflict.
+// Looks for new block lengths that settle every conflict, by one method after another.
 //
-// This is a best-first search. A *trial* that's still stuck is extended by changing one more block
-// that has a part in its impasse. Trials that get further across the cloth go first, so separate
-// conflicts are settled one after another, and not by trying all their combinations.
+// The one that suits any design is a best-first search. A *trial* that's still stuck is extended by
+// changing one more block that has a part in its impasse. Trials that get further across the cloth
+// go first, so separate conflicts are settled one after another, and not by trying all their
+// combinations.
 import ./budget { Budget }
 import ./changes { Change, Remedy }
 import ./design { Design }
 import ./fitting
 import ./lengths { Length, finest_typed }
 import ./matching
+import ./one_block
 import ./solver { Impasse }
 
 // The combinations grow exponentially with the adjustable blocks. This many take about a second.
@@ -51,17 +53,46 @@ pub fn settle(design: Design, step: Length, trial_limit: Int) -> Remedy {
   claim if result is :settled(found) and settles(design, found) returns is_settled { is_settled }
 
   if has_rigid_conflict(design) { return :impossible }
-  searched = search(design, step, Budget.new(trial_limit))
-  if searched is not :gave_up { return searched }
-
-  // The search changes few blocks, which is better advice, but it can't get as far as many.
-  if fitting.propose(design, step, Budget.new(trial_limit)) is some(fitted)
-      and settles(design, fitted) {
-    return :settled(without_needless(design, fitted))
+  for method in methods(design, step) {
+    remedy = attempt(method, design, step, trial_limit)
+    if remedy is not :gave_up { return remedy }
   }
 
-  matched = matching.propose(design, step)
-  :settled(proposed) = matched else return matched
+  :gave_up
+}
+
+pub type Method = search | one_block | fitting | matching
+
+// Changing few blocks is better advice, so those methods go first. They agree on the smallest
+// change to one block, which the search finds sooner unless there are many lengths to try.
+fn methods(design: Design, step: Length) -> [Method; 4] {
+  lengths_to_try = design.patterns.flat_map(pattern => pattern.blocks).sum(block => {
+    (shorter, longer) = block.steps_of_leeway(step)
+    shorter + longer
+  })
+
+  if lengths_to_try <= 2_000 {
+    [:search, :one_block, :fitting, :matching]
+  } else {
+    [:one_block, :search, :fitting, :matching]
+  }
+}
+
+pub fn attempt(method: Method, design: Design, step: Length, trial_limit: Int) -> Remedy {
+  claim if result is :settled(found) and settles(design, found) returns is_settled { is_settled }
+
+  proposal: Remedy = match method {
+    :search => search(design, step, Budget.new(trial_limit))
+    :one_block => {
+      unchanged = first_trial(design) else return :settled([])
+      one_block.propose(design, suspects(design, unchanged), step)
+    }
+    :fitting =>
+      :settled(fitting.propose(design, step, Budget.new(trial_limit)) else return :gave_up)
+    :matching => matching.propose(design, step)
+  }
+
+  :settled(proposed) = proposal else return proposal
   if settles(design, proposed) { :settled(without_needless(design, proposed)) } else { :gave_up }
 }
 
@@ -82,12 +113,17 @@ fn obstacle(design: Design) -> Impasse? {
   if solver.solve(design) is :stuck(impasse) { impasse } else { none }
 }
 
+// Returns none if there's nothing to settle.
+fn first_trial(design: Design) -> Trial? {
+  Trial { changes: [], impasse: try obstacle(design), rank: (0, 0, 0) }
+}
+
 fn search(design: Design, step: Length, take budget: Budget) -> Remedy {
   claim if result is :settled(found) and settles(design, found) returns is_settled { is_settled }
 
-  first_impasse = obstacle(design) else return :settled([])
+  unchanged = first_trial(design) else return :settled([])
   var tried = Set<List<Change>>(), queue = Heap<Trial>()
-  queue.push(Trial { changes: [], impasse: first_impasse, rank: (0, 0, 0) }, goes_first)
+  queue.push(unchanged, goes_first)
   while queue.pop(goes_first) is some(trial) {
     if not budget.has_time() { return :gave_up }
     var blocks = suspects(design, trial), distance = 0
@@ -98,7 +134,7 @@ fn search(design: Design, step: Length, take budget: Budget) -> Remedy {
         if not tried.add(copy combined) { continue }
         if not budget.spend_try() { return :gave_up }
         changed = changes.apply(design, combined)
-        impasse = obstacle(changed) else return :settled(without_needless(design, combined))
+        impasse = obstacle(changed) else return :settled(combined)
 
         rank = (impasse.unmet, Int(combined.size), changes.amount(design, combined))
         queue.push(Trial { changes: combined, impasse, rank }, goes_first)

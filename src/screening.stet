@@ -13,6 +13,11 @@ import ./wedges { Line, Wedge }
 // A seam that can't be crossed with any length from that in `near` to that in `far`, if the cloth
 // has just these alignments. Returns none if there may be no such seam, or if time runs out.
 pub fn blocked_seam(near: Design, far: Design, alignments: [Alignment], budget: Budget) -> Size? {
+  // A repeat that grows much longer could take in any number of its neighbor's.
+  for index, pattern in near.patterns {
+    if far.patterns[index].repeat() > 2 * pattern.repeat() { return none }
+  }
+
   by_seam = alignments.group_by(alignment => alignment.seam())
 
   // The tops that suit the cloth to the right, give or take whole repeats, or none if any will do.
