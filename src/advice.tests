@@ -86,7 +86,7 @@ test "the change as it's printed is allowed, and gives the plan that's promised"
     design = weaver.life_size(model.small_design(edit rng), edit rng)
     if plan.make(design) is not none { continue }
 
-    // With so few trials, some offers come from the search and some from the equations.
+    // With so few trials, some offers come from the search and some from the other methods.
     var page = Page.new(advise(design, trial_limit: 12))
     if page.accept("To make every alignment hold, change:") is none { continue }
     edited = follow_offer(edit page, design)

@@ -12,10 +12,12 @@ fn pattern(name: Str, sizes: [Int], leeway: Int) -> Text {
   text
 }
 
-// So few trials are allowed that only the equations can succeed.
+// The equations settle it, and theirs is the offer when the search has too few trials.
 fn is_settled(text: Str) -> Bool {
   design = reader.read_design("length 360\nhem 2\n{text}")
-  repair.settle(design, repair.steps_for(design)[0], 100) is :settled(found)
+  step = repair.steps_for(design)[0]
+  repair.settle(design, step, 100) is :settled(found)
+    and repair.attempt(:fitting, design, step, 100) == :settled(found)
     and solver.solve(changes.apply(design, found)) is :solved(_)
 }
 

@@ -101,7 +101,7 @@ test "every design gets an answer, and a conflict only if there's no way to cut"
   is_impossible = model.all_layouts(design).is_empty()
   expect (answer(design).0 == :conflict) == is_impossible
 
-  // With so few trials, the advice has to come from the equations. It only tries typed lengths.
+  // With so few trials, the search gives way to the other methods. They only try typed lengths.
   if is_impossible {
     expect not advice.advise(weaver.scaled(design, 10), trial_limit: 3).is_empty()
   }
