@@ -100,6 +100,7 @@ The proofs cover each run that ends with an answer. It isn't proved that every r
 - The page has the table of every pattern that's cut, and is printed whole unless the exit code says otherwise. Setting a table's cells in columns, under their headings, is only tested.
 - The preview is drawn from rows that have the blocks that really lie there, from the top of the cloth to its bottom or the limit on rows. Turning those into letters, levels and a legend is only tested.
 - Applying an offered change keeps your blocks in their order, and alters only adjustable ones, within their ranges.
+- No design is accepted, and no change is offered, with a repeat that's over the limit of 100,000 times. That a design within the limit is accepted, and what a refusal says, are only tested.
 
 **Checked on every run**, so that the program stops and prints no answer if one is wrong:
 - Every alignment holds along the whole cloth, at the cutting marks, and at least once both of the blocks that meet are in view: half of each is on the cloth, or it fills half of the cloth. It's proved that no plan skips this check, and that the check accepts exactly that.
@@ -109,7 +110,7 @@ The proofs cover each run that ends with an answer. It isn't proved that every r
 **Only tested**, against a slow model that tries everything on small designs:
 - A conflict is reported only if there's no way to cut, and names no alignment needlessly. Designs of up to 12 strips that are known to be workable are tried too.
 - No other order of the same pieces wastes less, and "No other way to cut needs less weaving" is true when it's printed.
-- A change is found if there is one, unless the output says that the search gave up, and each part of it is needed. The test that tries every length that can be typed has just one adjustable block.
+- A change is found if there is one, unless the output says that the search gave up, and each part of it is needed. The test that tries every length that can be typed has just one adjustable block. The two promises under "When a change is offered" are also tried on full-size designs that are known to have a change.
 
 **Only tested**, by typing generated designs and reading back what's printed:
 - The design is read as it was typed.

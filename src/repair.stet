@@ -96,7 +96,7 @@ pub fn attempt(method: Method, design: Design, step: Length, trial_limit: Int) -
   if settles(design, proposed) { :settled(without_needless(design, proposed)) } else { :gave_up }
 }
 
-fn settles(design: Design, proposed: [Change]) -> Bool {
+pub fn settles(design: Design, proposed: [Change]) -> Bool {
   claim if result and changes.apply(design, proposed) returns changed {
     every each in changed.alignments { changed.is_in_proportion(each) }
   }
