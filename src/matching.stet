@@ -12,7 +12,8 @@ import ./places { Marked, MarkedBlock, both_in_view, marked }
 
 // These limit the work, so that it needs no deadline. They allow for eight named blocks of which
 // four have nine lengths each, and for a cloth of 400 that has a leader every 0.5.
-const max_anchors = 8 * 9.pow(4)
+const max_lengths = 9
+const max_anchors = 8 * max_lengths.pow(4)
 const max_leaders_on_cloth = 800
 
 // A pattern with one choice of lengths.
@@ -61,8 +62,9 @@ fn is_small_enough(design: Design, alignment: Alignment, step: Length) -> Bool {
     var count: Int = marked(design, place).blocks.size
     for block in design.pattern_of(place.strip).blocks {
       (shorter, longer) = block.steps_of_leeway(step)
-      count *= shorter + 1 + longer
-      if count > max_anchors { return false }
+      choices = shorter + 1 + longer
+      count *= choices
+      if choices > max_lengths or count > max_anchors { return false }
     }
   }
 

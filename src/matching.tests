@@ -65,3 +65,12 @@ test "takes on the largest design that's promised" {
   )
   expect sole_alignment(design) is some(alignment) and is_small_enough(design, alignment, 50_000)
 }
+
+// Each of a leader's lengths would be tried with each of its partner's, all the way down the cloth.
+test "gives up at once on blocks that have thousands of lengths" {
+  block = "block a 0.25 adjustable 0.125 to 0.375"
+  design = reader.read_design(
+    "length 50\npattern p\n{block}\npattern q\n{block}\nstrips p q\nalign p a with q a offset 60"
+  )
+  expect propose(design, 10) == :gave_up
+}
