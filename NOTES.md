@@ -1,28 +1,35 @@
 # Notes
 
 ## Open questions
-None.
+- Is a strip fixed against its neighbor "in just one way" if its repeat is twice the neighbor's, so that it could begin at either of two places? It's taken to be two ways, and so outside the bounds for the best plan. Such a cloth still gets the best plan unless the ways run into thousands.
 
 ## What must always hold
-1. Every alignment that I asked for holds from the top of the cloth to the bottom, and never by leaving either of its blocks off the cloth.
-2. My pieces, hems and waste add up to exactly the length that I weave.
+1. Every alignment that I asked for holds from the top of the cloth to the bottom, at the printed marks, whichever bands the pieces come from, and never by leaving either of its blocks off the cloth.
+2. On each band and in all, pieces, hems, waste and what's left add up to exactly what I had and what I weave.
 3. Each strip of my cloth gets one piece, of the full length and the right pattern, and no two pieces overlap.
 4. My motifs are never reordered.
-5. A block's length changes only if I marked it adjustable, and only within the range that I gave.
+5. A block's length changes only if I marked it adjustable and have no band of its pattern, and only within the range that I gave.
 6. I'm told of a conflict only if there really is no way to cut, and when I type in a change that I'm offered, I get cutting marks, and never a refusal or another conflict.
 7. The page that I cut by is true: its marks, its Begins column and its preview are those of the plan.
 8. Within the bounds that README.md gives, if a change settles my conflict, I'm offered one.
+9. No piece overlaps a flaw or runs off its band, and no new band is longer than my warp.
+10. "This is the best way to cut" is true when it's printed, and it's always printed for a design with a `warp` or `have` line that's within README.md's bounds.
+11. My plan is never worse than it would be without my `have` lines.
 
 ## Other rules
 - An alignment goes one way. "A with B" means that every A meets a B, and there may be other Bs between them. To have both ways, she writes both.
 - An alignment covers every A that shows on the finished cloth, even in part, but none that's wholly inside a hem. Near an end, the B that it meets may lie beyond the cut.
 - An alignment can't be met by leaving a block off the cloth: at least one A, and the B that it meets, have to be *in view*. A block is in view if half of it is on the cloth, or it fills half of the cloth. So a lone meeting may be cut in half at the cloth's edge, and an offset that's too long for the cloth is a conflict.
-- Weaving begins with the first block that she entered, and stops at the last cut. What comes before the first cut is waste. Loom waste and shrinkage aren't counted.
-- The top of the cloth falls wherever saves weaving, which may be partway through a block.
+- A new band begins with the first block that she entered, and stops at its last cut. What comes before the first cut is waste. Loom waste and shrinkage aren't counted.
+- The top of the cloth falls wherever gives the best plan, which may be partway through a block.
 - Pieces are never turned upside down, since that would reverse the motifs.
-- If the starting points can be chosen in very many ways, or some neighbors have no alignment, not all choices are tried. The output then says that the weaving is the least found.
+- If the starting points can be chosen in very many ways, or some neighbors have no alignment, not all choices are tried. The output then says that the weaving is the least found, or the way the best found.
+- The search for a plan is limited by a count of its work, and not by a clock, so a design gets the same plan on every machine.
+- Tables come in the order of the `pattern` lines. A band on hand has its table, and counts in "In all", even if no strip has its pattern.
+- A `have` line may come before its pattern, and other lines may come between it and its flaws.
 - An adjustable block is changed only to settle a conflict, and never just to save weaving. A change is only offered, with no cutting marks until she makes it.
-- Lengths that would be refused for their repeats don't count as a change that settles a conflict.
+- Lengths that would be refused, for their repeats or for making the warp too short, don't count as a change that settles a conflict.
+- The ranges of a pattern that's already woven are ignored altogether, even in choosing the steps below. Such patterns are named in the order of their `pattern` lines, whether or not they have a part in the conflict.
 - Each `block` line is adjusted separately, even if another has the same name.
 - New lengths are first tried in steps of the largest length that divides 0.5 and every block length, range end and offset. So a range that ends in 12.1 gives steps of 0.1. If no change in those steps works, they're halved for as long as four decimal places allow, and last of all they're 0.0001.
 - If changing one block is enough in the steps that are being tried, the smallest such change is offered. Otherwise several blocks change, and each of those changes is needed, but they may not be the fewest.
