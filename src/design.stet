@@ -1,8 +1,9 @@
 // What the weaver asks for.
 //
-// She weaves each *pattern* as one long band, and cuts a *piece* from it for each *strip* of the
+// She weaves each *pattern* in long *bands*, and cuts a *piece* from one for each *strip* of the
 // cloth that has that pattern. A piece's *start* is how far into the pattern's repeat it begins.
 import ./lengths { Allowance, Length, Offset }
+import ./spans { Span }
 
 pub data Leeway { shortest: Length, longest: Length }
 
@@ -23,6 +24,16 @@ pub data Place { strip: Size, block: Text, point: Point = :start }
 pub data Alignment { leader: Place, partner: Place, offset: Offset = 0, line: Int = 0 }
   where leader.strip == partner.strip + 1 or partner.strip == leader.strip + 1
 
+// A band that's already woven. It begins `start` into its pattern's repeat, and its flaws are
+// measured from its own beginning.
+pub data OnHand {
+  pattern: Size,
+  length: Length,
+  start: Allowance = 0,
+  flaws: List<Span> = [],
+  line: Int = 0,
+}
+
 pub data Design {
   unit: Text,
   length: Length,  // of the finished cloth
@@ -30,6 +41,8 @@ pub data Design {
   patterns: List<Pattern>,
   strips: List<Size>,  // each strip's pattern, from left to right
   alignments: List<Alignment>,
+  warp: Length? = none,  // the longest that a new band may be
+  on_hand: List<OnHand> = [],
 }
 
 // By how many of these steps the block may be shortened, and by how many lengthened.
@@ -120,6 +133,28 @@ pub fn Design.exceeds_ratio(self, alignment: Alignment) -> Bool {
 
 // A piece as it's cut, with both its hems.
 pub fn Design.cut_length(self) -> Int { @length + 2 * @hem }
+
+// The warp has room for a piece of any strip, wherever in the repeat it starts.
+pub spec fn Design.has_enough_warp(self) -> Bool {
+  every strip in 0..@strips.size {
+    if @warp is some(warp) and @repeat_on(strip) is some(repeat) {
+      @hem + @length + @hem + repeat <= warp
+    }
+  }
+}
+
+pub fn Design.warp_needed(self, strip: Size) -> Int { @cut_length() + @pattern_of(strip).repeat() }
+
+pub fn Design.strip_beyond_warp(self) -> Size? {
+  claim (result is none) == @has_enough_warp()
+
+  warp = try @warp
+  for strip in 0..@strips.size {
+    if @warp_needed(strip) > warp { return strip }
+  }
+
+  none
+}
 
 pub fn Design.measure(self, ticks: Int) -> Text { "{lengths.shown(ticks)} {@unit}" }
 

@@ -1,7 +1,8 @@
 // A slow, obvious model of the cloth, for tests. It lays out blocks one by one and tries every
 // start, and calls none of the program's functions. Its designs are only a few ticks long.
 import random
-import ./design { Alignment, Block, Design, Leeway, Pattern, Place, Point }
+import ./design { Alignment, Block, Design, Leeway, OnHand, Pattern, Place, Point }
+import ./spans { Span }
 
 // Lengths are even, as the reader's are.
 pub fn small_design(edit rng: random.Rng) -> Design {
@@ -72,6 +73,33 @@ pub fn workable_design(edit rng: random.Rng) -> (Design, List<Int>) {
   }
 
   (design, starts)
+}
+
+// Adds a warp, or up to five bands on hand with up to ten flaws in all, or both.
+pub fn with_bands(take design: Design, edit rng: random.Rng) -> Design {
+  piece = design.hem + design.length + design.hem
+  var line = design.patterns.sum(pattern => 1 + pattern.blocks.size) + design.alignments.size + 1
+  count = rng.below(6)
+  for _ in 0..count {
+    pattern = rng.below(design.patterns.size)
+    repeat = design.patterns[pattern].blocks.sum(block => block.length)
+    length = rng.between(1, 3 * piece + 2 * repeat)
+    flaws = List.filled_by(rng.below(10 / max(count, 3) + 1), _ => {
+      from = rng.below(length)
+      Span { from, to: min(from + rng.between(1, repeat), length) }
+    })
+
+    design.on_hand.push(OnHand { pattern, length, start: rng.below(repeat), flaws, line })
+    line += 1 + flaws.size
+  }
+
+  if count == 0 or rng.chance(0.7) {
+    longest = List.filled_by(design.strips.size, strip => repeat_of(design, strip)).max()
+      else panic("the cloth has a strip")
+    design.warp = piece + longest + rng.below(3 * piece)
+  }
+
+  design
 }
 
 // An alignment that's true of the first leader on the cloth, but perhaps of no other.

@@ -1,7 +1,8 @@
 // Reads a design file. README.md describes its statements.
 import unicode
-import ./design { Alignment, Block, Design, Leeway, Pattern, Place, Point, max_ratio }
+import ./design { Alignment, Block, Design, Leeway, OnHand, Pattern, Place, Point, max_ratio }
 import ./lengths { Allowance, Length, Offset }
+import ./spans { Span }
 
 // `line` is none if the mistake is that something was left out.
 pub data Mistake { line: Int?, message: Text }
@@ -25,16 +26,22 @@ type Draft {
   patterns: List<DraftPattern> = [],
   strips: List<Mention> = [],
   requests: List<Request> = [],
+  warp: DraftWarp? = none,
+  on_hand: List<DraftBand> = [],
   spellings: Map<Text, Text> = Map(),  // of the blocks' names, by `unicode.name_key`
 }
 
 type DraftPattern { name: Text, blocks: List<Block>, line: Int }
+type DraftWarp { length: Offset, line: Int }
+type DraftBand { pattern: Text, length: Length, start: Offset, flaws: List<Span>, line: Int }
 type Mention { name: Text, line: Int }
 
 pub fn read_design(text: Str) -> Design {
   claim if succeeds {
     every each in result.alignments { result.is_in_proportion(each) }
   }
+
+  claim if succeeds { result.has_enough_warp() }
 
   var draft = Draft {}
   for index, line in text.trim_prefix("\u{FEFF}").lines() {
@@ -44,12 +51,25 @@ pub fn read_design(text: Str) -> Design {
     if statement.words.first() is some(extra) { fail statement.mistake("didn't expect '{extra}'") }
   }
 
-  design = draft.finish()
+  var design = draft.finish()
   for alignment in design.alignments {
     if design.exceeds_ratio(alignment) { fail out_of_proportion(design, alignment) }
   }
 
+  if draft.warp is some(warp) {
+    design.warp = Length.of(warp.length) else fail warp.too_short(design)
+    if design.strip_beyond_warp() is not none { fail warp.too_short(design) }
+  }
+
   design
+}
+
+fn DraftWarp.too_short(self, design: Design) -> Mistake {
+  needed = List.filled_by(design.strips.size, strip => design.warp_needed(strip)).max()
+    else panic("the cloth has a strip")
+  message = "the warp has to be at least {design.measure(needed)},"
+    + " which is a piece with its hems plus the longest repeat"
+  Mistake { line: @line, message }
 }
 
 fn out_of_proportion(design: Design, alignment: Alignment) -> Mistake {
@@ -134,6 +154,13 @@ fn Statement.request(edit self) -> Request {
   Request { leader, partner, offset, line: @line }
 }
 
+fn Statement.band(edit self) -> DraftBand {
+  pattern = @word("a pattern's name")
+  length = @length()
+  start = if @accept("from") { @number() } else { 0 }
+  DraftBand { pattern, length, start, flaws: [], line: @line }
+}
+
 fn Draft.add(edit self, edit statement: Statement) {
   keyword = statement.word("a statement").lower_ascii()
   given_twice = statement.mistake("'{keyword}' is given twice")
@@ -157,8 +184,14 @@ fn Draft.add(edit self, edit statement: Statement) {
       if statement.words.is_empty() { break }
     }
     "align" => @requests.push(statement.request())
+    "warp" => {
+      if @warp is not none { fail given_twice }
+      @warp = DraftWarp { length: statement.number(), line: statement.line }
+    }
+    "have" => @on_hand.push(statement.band())
+    "flaw" => @add_flaw(edit statement)
     else => fail statement.mistake(
-      "expected unit, length, hem, pattern, block, strips or align, not '{keyword}'"
+      "expected unit, length, hem, pattern, block, strips, align, warp, have or flaw, not '{keyword}'"
     )
   }
 }
@@ -190,6 +223,25 @@ fn Draft.add_block(edit self, edit statement: Statement) {
   blocks.push(Block { name, length, leeway: statement.leeway(length), line: statement.line })
 }
 
+fn Draft.add_flaw(edit self, edit statement: Statement) {
+  if @on_hand.is_empty() { fail statement.mistake("a flaw has to follow a 'have' line") }
+  edit band = @on_hand[@on_hand.size - 1]
+  from = statement.number()
+  if not statement.accept("to") {
+    fail statement.mistake("expected 'to', as in 'flaw 200 to 210'")
+  }
+
+  to = statement.number()
+  if to <= from { fail statement.mistake("a flaw has to end after it begins") }
+  if from < 0 or to > band.length {
+    fail statement.mistake(
+      "a flaw has to lie within its band, which runs from 0 to {lengths.shown(band.length)}"
+    )
+  }
+
+  band.flaws.push(Span { from, to })
+}
+
 fn Draft.finish(self) -> Design {
   length = @length else fail Mistake { line: none, message: "there's no 'length' line" }
   if @strips.is_empty() {
@@ -212,10 +264,22 @@ fn Draft.finish(self) -> Design {
     patterns,
     strips,
     alignments: [],
+    on_hand: @on_hand.map(band => band.finish(patterns)),
   }
 
   for request in @requests { design.alignments.append(request.alignments(design)) }
   design
+}
+
+fn DraftBand.finish(self, patterns: [Pattern]) -> OnHand {
+  pattern = find_pattern(patterns, @pattern, @line)
+  repeat = patterns[pattern].repeat()
+  if not (0 <= @start < repeat) {
+    message = "'from' has to be at least 0, and less than the repeat of {lengths.shown(repeat)}"
+    fail Mistake { line: @line, message }
+  }
+
+  OnHand { pattern, length: @length, start: @start, flaws: @flaws, line: @line }
 }
 
 fn find_pattern(patterns: [Pattern], name: Str, line: Int) -> Size {

@@ -52,6 +52,10 @@ test "a design reads back exactly as it was typed" (seed: u64) {
   for drawn in [model.small_design(edit rng), model.workable_design(edit rng).0] {
     design = weaver.life_size(drawn, edit rng)
     expect read_design(weaver.design_file(design)) == design
+
+    // At the largest scale, a band could be longer than any number that can be typed.
+    stocked = weaver.scaled(model.with_bands(drawn, edit rng), 6_250)
+    expect read_design(weaver.design_file(stocked)) == stocked
   }
 }
 
@@ -113,4 +117,44 @@ test "the first line whose leader repeats over 100,000 times as long is refused"
   } else {
     expect refusal(text) == "accepted"
   }
+}
+
+test "reads the warp, and bands on hand with the flaws below them" {
+  design = read_design(
+    "Have GREEN 60\n{sample}\nflaw 50 to 60\nflaw 0 TO 55\nhave gold 9 from 13.2499\nwarp 86.25"
+  )
+  flaws: List<Span> = [Span { from: 5_000_000, to: 6_000_000 }, Span { from: 0, to: 5_500_000 }]
+  expect design.warp == 8_625_000
+  expect design.on_hand == [
+    OnHand { pattern: 1, length: 6_000_000, flaws, line: 1 },
+    OnHand { pattern: 0, length: 900_000, start: 1_324_990, line: 15 },
+  ]
+}
+
+test "a mistake in a warp, a band or a flaw is reported with its line" {
+  (statement, message) = each(
+    ("warp 500", "'warp' is given twice"),
+    ("have", "expected a pattern's name"),
+    ("have red 10", "there's no pattern 'red'"),
+    ("have gold 0", "a length has to be more than 0"),
+    ("have gold 10 from", "expected a number"),
+    ("have gold 10 from -0.0001", "'from' has to be at least 0, and less than the repeat of 13.25"),
+    ("have gold 10 from 13.25", "'from' has to be at least 0, and less than the repeat of 13.25"),
+    ("flaw 1 2", "expected 'to', as in 'flaw 200 to 210'"),
+    ("flaw 2 to 2", "a flaw has to end after it begins"),
+    ("flaw 3 to 2", "a flaw has to end after it begins"),
+    ("flaw -1 to 2", "a flaw has to lie within its band, which runs from 0 to 200"),
+    ("flaw 190 to 200.0001", "a flaw has to lie within its band, which runs from 0 to 200"),
+  )
+  expect refusal("{sample}\nwarp 500\nhave gold 300\nhave green 200\n{statement}")
+    == "15: {message}"
+}
+
+expect refusal("{sample}\nflaw 1 to 2\nhave gold 9") == "12: a flaw has to follow a 'have' line"
+
+test "the warp needs room for a piece and the longest repeat that's on a strip" {
+  unused = "pattern red\nblock a 500"
+  expect refusal("warp 86.25\n{sample}\n{unused}") == "accepted"
+  expect refusal("warp {each("86.2499", "80", "0", "-1")}\n{sample}\n{unused}")
+    == "1: the warp has to be at least 86.25 in, which is a piece with its hems plus the longest repeat"
 }

@@ -2,6 +2,7 @@
 // functions, not even to write or read a number.
 import random
 import ./design { Alignment, Block, Design, Leeway, Pattern, Place }
+import ./spans { Span }
 
 pub fn typed(ticks: Int) -> Text {
   sign = if ticks < 0 { "-" } else { "" }
@@ -29,10 +30,17 @@ pub fn scaled(take design: Design, scale: Int) -> Design {
     }
   }
 
+  if design.warp is some(warp) { design.warp = warp * scale }
+  for edit band in design.on_hand {
+    band.length *= scale
+    band.start *= scale
+    band.flaws = band.flaws.map(flaw => Span { from: flaw.from * scale, to: flaw.to * scale })
+  }
+
   design
 }
 
-// The blocks come first and then the alignments, which is how the model numbers their lines.
+// The model numbers the lines of the blocks first, then the alignments and then the bands on hand.
 pub fn design_file(design: Design) -> Text {
   var file = ""
   for pattern in design.patterns {
@@ -51,6 +59,13 @@ pub fn design_file(design: Design) -> Text {
     file.add("align {side(each.leader)} with {side(each.partner)} offset {typed(each.offset)}\n")
   }
 
+  for band in design.on_hand {
+    name = design.patterns[band.pattern].name
+    file.add("have {name} {typed(band.length)} from {typed(band.start)}\n")
+    for flaw in band.flaws { file.add("flaw {typed(flaw.from)} to {typed(flaw.to)}\n") }
+  }
+
+  if design.warp is some(warp) { file.add("warp {typed(warp)}\n") }
   for pattern in design.strips { file.add("strips {design.patterns[pattern].name}\n") }
   file + "unit {design.unit}\nlength {typed(design.length)}\nhem {typed(design.hem)}\n"
 }
