@@ -8,7 +8,21 @@ import ./repair
 const allow_more = "Widen their ranges, make another block adjustable, or drop an alignment.\n"
 
 pub fn advise(design: Design, trial_limit: Int = repair.max_trials) -> Text {
-  if design.patterns.all(pattern => pattern.blocks.all(block => block.leeway is none)) {
+  // The search never sees the ranges of a pattern that's already woven.
+  claim before suggest(searched, _) { changes.with_woven_fixed(design) returned searched }
+
+  var text = ""
+  for index, pattern in design.patterns {
+    if design.is_woven(index) and pattern.is_adjustable() {
+      text.add("Pattern {pattern.name} is already woven, so its blocks can't change.\n")
+    }
+  }
+
+  text + suggest(changes.with_woven_fixed(design), trial_limit)
+}
+
+fn suggest(design: Design, trial_limit: Int) -> Text {
+  if not design.patterns.any(pattern => pattern.is_adjustable()) {
     return "No block is adjustable. To allow a change, write it as 'block plain 10 adjustable 8 to 12'.\n"
   }
 

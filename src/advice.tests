@@ -353,3 +353,23 @@ test "a fine length for one block is offered, though round ones for many are giv
     """)
   expect_working_offer(design, 2)
 }
+
+test "an offer never changes a pattern that's on hand" (seed: u64) {
+  var rng = random.new(seed)
+  for _ in 0..10 {
+    design = weaver.scaled(model.with_bands(model.small_design(edit rng), edit rng), 10)
+    if plan.make(design) is not none { continue }
+    var page = Page.new(advise(design, trial_limit: 12))
+    woven = Set.of(design.on_hand.map(band => band.pattern)).keys().sorted()
+    for pattern in woven.map(index => design.patterns[index]) {
+      if pattern.blocks.any(block => block.leeway is not none) {
+        _ = page.read("Pattern {pattern.name} is already woven, so its blocks can't change.")
+      }
+    }
+
+    expect page.accept("Pattern _ is already woven, so its blocks can't change.") is none
+    if page.accept("To make every alignment hold, change:") is none { continue }
+    edited = follow_offer(edit page, design)
+    expect woven.all(index => edited.patterns[index] == design.patterns[index])
+  }
+}

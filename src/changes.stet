@@ -57,6 +57,30 @@ pub fn apply(design: Design, changes: [Change]) -> Design {
   Design { ..design, patterns }
 }
 
+// The design with no leeway in any pattern that has a band on hand.
+pub fn with_woven_fixed(design: Design) -> Design {
+  claim result == Design { ..design, patterns: result.patterns }
+  claim result.patterns.size == design.patterns.size and every p, pattern in design.patterns {
+    result.patterns[p].blocks.size == pattern.blocks.size and every b, was in pattern.blocks {
+      now = result.patterns[p].blocks[b]
+      if design.on_hand.any(band => band.pattern == p) {
+        now == Block { ..was, leeway: none }
+      } else {
+        now == was
+      }
+    }
+  }
+
+  var patterns = design.patterns
+  for index, edit pattern in patterns {
+    if design.is_woven(index) {
+      pattern.blocks = pattern.blocks.map(block => Block { ..block, leeway: none })
+    }
+  }
+
+  Design { ..design, patterns }
+}
+
 pub type Remedy =
   | settled(List<Change>)
   | impossible  // every combination that could help was tried, in these steps

@@ -57,6 +57,8 @@ pub fn Pattern.repeat(self) -> Int {
   @blocks.sum(block => block.length)
 }
 
+pub fn Pattern.is_adjustable(self) -> Bool { @blocks.any(block => block.leeway is not none) }
+
 // How far into the repeat a block begins.
 pub fn Pattern.begins(self, index: Size) -> Int {
   require index < @blocks.size
@@ -154,6 +156,10 @@ pub fn Design.strip_beyond_warp(self) -> Size? {
   }
 
   none
+}
+
+pub fn Design.is_woven(self, pattern: Size) -> Bool {
+  @on_hand.any(band => band.pattern == pattern)
 }
 
 pub fn Design.measure(self, ticks: Int) -> Text { "{lengths.shown(ticks)} {@unit}" }

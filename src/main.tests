@@ -198,3 +198,41 @@ test "exactly 100,000 times is accepted, and so is a short repeat that leads" wi
     }
   })
 }
+
+// Line 10 is the alignment, so that what's added begins at line 11.
+fn stole(added: Str, nkyimkyim: Str = "20", strips: Str = "gold green gold green gold") -> Text {
+  """
+    length 120
+    hem 2
+    pattern gold
+    block babadua 10
+    block nkyimkyim {nkyimkyim}
+    pattern green
+    block babadua 10
+    block adwen 20 adjustable 18 to 24
+    strips {strips}
+    align gold babadua middle with green adwen middle
+    {added}
+    """
+}
+
+const woven_conflict = """
+  This alignment can't hold along the whole cloth:
+    line 10: the middle of every babadua on strip 1 is level with the middle of some adwen on strip 2
+    Pattern gold repeats every 32 cm, but green every 30 cm.
+    The same goes for strips 2-3, 3-4, 4-5.
+
+  Pattern green is already woven, so its blocks can't change.
+  """
+
+test "a woven pattern is named once, and only if it had an adjustable block" with scenarios {
+  with_tool(() => {
+    input = stole("have green 300\nhave gold 200\nhave green 50", nkyimkyim: "22")
+    stdout = """
+      {woven_conflict}
+      No block is adjustable. To allow a change, write it as 'block plain 10 adjustable 8 to 12'.
+
+      """
+    expect run_command("-", input: input) == CommandResult { exit_code: 1, stdout }
+  })
+}
