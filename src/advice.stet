@@ -57,7 +57,7 @@ fn admit_giving_up(design: Design, ruled_out: Length?) -> Text {
 }
 
 fn offer(design: Design, found: [Change]) -> Text {
-  // A change doesn't settle anything if its repeats would be refused.
+  // A change doesn't settle anything if its repeats or its warp would be refused.
   proved require if repair.settles(design, found) returns is_settled { is_settled }
 
   // No change is offered unless the changed design has passed inspection.

@@ -354,7 +354,7 @@ test "a fine length for one block is offered, though round ones for many are giv
   expect_working_offer(design, 2)
 }
 
-test "an offer never changes a pattern that's on hand" (seed: u64) {
+test "an offer never changes a pattern that's on hand, or outgrows the warp" (seed: u64) {
   var rng = random.new(seed)
   for _ in 0..10 {
     design = weaver.scaled(model.with_bands(model.small_design(edit rng), edit rng), 10)
@@ -371,5 +371,26 @@ test "an offer never changes a pattern that's on hand" (seed: u64) {
     if page.accept("To make every alignment hold, change:") is none { continue }
     edited = follow_offer(edit page, design)
     expect woven.all(index => edited.patterns[index] == design.patterns[index])
+    expect plan.make(reader.read_design(weaver.design_file(edited))) is not none
   }
+}
+
+test "a length that the warp is too short for isn't offered" {
+  (warp, plain, advised) = each(
+    ("132", "", "a in pattern green, from 21 to 22 cm"),
+    ("131.9999", "", "No change to the adjustable blocks settles this."),
+    ("131.9999", "adjustable 1 to 10", "plain in pattern green, from 10 to 3 cm"),
+  )
+  design = reader.read_design("""
+    length 100
+    warp {warp}
+    pattern gold
+      block a 8
+    pattern green
+      block a 21 adjustable 20 to 40
+      block plain 10 {plain}
+    strips gold green
+    align 2 a with 1 a
+    """)
+  expect advise(design).contains(advised)
 }

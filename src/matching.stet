@@ -74,7 +74,7 @@ fn is_small_enough(design: Design, alignment: Alignment, step: Length) -> Bool {
     <= max_leaders_on_cloth * shortest_repeat
 }
 
-// Those that change least come first.
+// The variants that the warp has room for. Those that change least come first.
 fn variants(design: Design, place: Place, step: Length) -> List<Variant> {
   pattern = design.strips[place.strip]
   var choices: List<List<Change>> = [[]]
@@ -88,6 +88,10 @@ fn variants(design: Design, place: Place, step: Length) -> List<Variant> {
     }
 
     choices.append(with_block)
+  }
+
+  if design.warp is not none {
+    choices.retain(choice => changes.apply(design, choice).strip_beyond_warp() is none)
   }
 
   choices.sorted_by(choice => (choice.size, changes.amount(design, choice))).map(choice => Variant {

@@ -32,11 +32,13 @@ fn two_patterns(edit rng: random.Rng) -> Design {
 
 test "finds a change just if trying every combination does" (seed: u64) {
   var rng = random.new(seed)
-  for _ in 0..10 {
-    design = two_patterns(edit rng)
+  for round in 0..15 {
+    var design = two_patterns(edit rng)
+    if round >= 10 { design.warp = model.shortest_warp(design) + rng.below(4) }
     remedy = propose(design, 2)
     if remedy is :settled(found) {
-      expect solver.solve(changes.apply(design, found)) is :solved(_)
+      changed = changes.apply(design, found)
+      expect solver.solve(changed) is :solved(_) and changed.strip_beyond_warp() is none
     } else {
       expect remedy == :impossible
       expect model.variations(design).all(((varied, _)) => solver.solve(varied) is :stuck(_))

@@ -93,12 +93,7 @@ pub fn with_bands(take design: Design, edit rng: random.Rng) -> Design {
     line += 1 + flaws.size
   }
 
-  if count == 0 or rng.chance(0.7) {
-    longest = List.filled_by(design.strips.size, strip => repeat_of(design, strip)).max()
-      else panic("the cloth has a strip")
-    design.warp = piece + longest + rng.below(3 * piece)
-  }
-
+  if count == 0 or rng.chance(0.7) { design.warp = shortest_warp(design) + rng.below(3 * piece) }
   design
 }
 
@@ -247,7 +242,14 @@ pub fn least_weaving(design: Design, layout: [Int]) -> Int {
   woven
 }
 
-// Every design that the model's adjustable blocks allow, with how much each block was changed by.
+pub fn shortest_warp(design: Design) -> Int {
+  longest = List.filled_by(design.strips.size, strip => repeat_of(design, strip)).max()
+    else panic("the cloth has a strip")
+  design.hem + design.length + design.hem + longest
+}
+
+// Every design that the warp and the model's adjustable blocks allow, with how much each block was
+// changed by.
 pub fn variations(design: Design) -> List<(Design, List<Int>)> {
   var found: List<(Design, List<Int>)> = [(design, [])]
   for p, pattern in design.patterns {
@@ -261,5 +263,6 @@ pub fn variations(design: Design) -> List<(Design, List<Int>)> {
     }
   }
 
-  found
+  warp = design.warp else return found
+  found.filter(((varied, _)) => shortest_warp(varied) <= warp)
 }

@@ -74,6 +74,7 @@ fn Search.rules_out(edit self, least: Change, most: Change) -> Bool {
 
   // Her own lengths were accepted, so past one that's refused, they all are.
   if near.alignments.any(each => near.exceeds_ratio(each)) { return true }
+  if near.strip_beyond_warp() is not none { return true }
 
   // One seam is much quicker to try than the whole cloth, and it's usually the same one again.
   at_seam = near.alignments.filter(each => each.seam() == @last_blocked)

@@ -98,7 +98,8 @@ pub fn attempt(method: Method, design: Design, step: Length, trial_limit: Int) -
 
 pub fn settles(design: Design, proposed: [Change]) -> Bool {
   claim if result and changes.apply(design, proposed) returns changed {
-    every each in changed.alignments { changed.is_in_proportion(each) }
+    changed.has_enough_warp()
+      and every each in changed.alignments { changed.is_in_proportion(each) }
   }
 
   obstacle(changes.apply(design, proposed)) is none
@@ -108,6 +109,11 @@ pub fn settles(design: Design, proposed: [Change]) -> Bool {
 fn obstacle(design: Design) -> Impasse? {
   if design.alignments.first_where(each => design.exceeds_ratio(each)) is some(refused) {
     return Impasse { seam: refused.seam(), unmet: design.alignments.size }
+  }
+
+  // Shortening another block of that strip may make up for it, so either of its seams will do.
+  if design.strip_beyond_warp() is some(strip) {
+    return Impasse { seam: max(strip - 1, 0), unmet: design.alignments.size }
   }
 
   if solver.solve(design) is :stuck(impasse) { impasse } else { none }

@@ -5,8 +5,9 @@ import ./reader
 // The solver judges each variation here, and is itself compared with the model in solver.tests.
 test "settles whatever can be settled, by the smallest single change if there is one" (seed: u64) {
   var rng = random.new(seed)
-  for _ in 0..20 {
-    design = model.small_design(edit rng)
+  for round in 0..40 {
+    var design = model.small_design(edit rng)
+    if round >= 20 { design.warp = model.shortest_warp(design) + rng.below(4) }
     if solver.solve(design) is :solved(_) { continue }
     workable = model.variations(design).filter(((varied, _)) => solver.solve(varied) is :solved(_))
     remedy = settle(design, 2, max_trials)
