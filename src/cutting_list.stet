@@ -10,52 +10,88 @@ type Row { from: Text, to: Text, length: Text, purpose: Text, begins: Text }
 
 pub fn describe(design: Design, plan: Plan) -> Text {
   proved require every band in plan.bands { band.is_accounted_for(design.length, design.hem) }
-  require plan.bands.size == design.patterns.size
   claim every index, band in plan.bands {
-    band.cuts.is_empty() or result.contains(describe_band(design, design.patterns[index], band))
+    result.contains(describe_band(design, band, number_of(plan.bands, index)))
   }
 
-  var text = "Cut {design.strips.size.with_noun("piece")} of {design.measure(design.cut_length())}"
-  if design.hem > 0 {
-    text.add(", including a hem of {design.measure(design.hem)} at each end")
-  }
-
-  text.add(".\nBegin each pattern with its first block, and measure the marks from there.\n")
+  var text = introduction(design)
   for index, band in plan.bands {
     invariant every done in 0..index {
-      plan.bands[done].cuts.is_empty()
-        or text.contains(describe_band(design, design.patterns[done], plan.bands[done]))
+      text.contains(describe_band(design, plan.bands[done], number_of(plan.bands, done)))
     }
 
-    if not band.cuts.is_empty() {
-      text.add("\n")
-      text.add(describe_band(design, design.patterns[index], band))
-    }
+    text.add("\n")
+    text.add(describe_band(design, band, number_of(plan.bands, index)))
   }
 
   text + conclusion(design, plan)
 }
 
-fn conclusion(design: Design, plan: Plan) -> Text {
-  "\nIn all: {describe_totals(design, plan.totals())}\n"
-    + if plan.is_least {
-      "No other way to cut needs less weaving.\n"
+fn introduction(design: Design) -> Text {
+  var text = "Cut {design.strips.size.with_noun("piece")} of {design.measure(design.cut_length())}"
+  if design.hem > 0 {
+    text.add(", including a hem of {design.measure(design.hem)} at each end")
+  }
+
+  text
+    + if design.has_one_band_each() {
+      ".\nBegin each pattern with its first block, and measure the marks from there.\n"
     } else {
-      "This is the least weaving found. Not every choice of starting points was tried.\n"
+      ".\nBegin each new band with its first block. Measure marks from their band's beginning.\n"
     }
 }
 
-fn describe_band(design: Design, pattern: Pattern, band: Band) -> Text {
-  proved require band.is_accounted_for(design.length, design.hem)
-  claim result.starts_with(
-    "Pattern {pattern.name}: weave {shown(band.totals.woven)} {design.unit}."
-  )
-  claim result.contains(in_columns(rows_of(design, pattern, band)))
+fn conclusion(design: Design, plan: Plan) -> Text {
+  totals = plan.totals()
+  sum = if design.on_hand.is_empty() {
+    sum_woven(design, totals)
+  } else {
+    "{sum_on_hand(design, totals)} + {design.measure(totals.woven)} woven"
+  }
 
-  "Pattern {pattern.name}: weave {design.measure(band.totals.woven)}. "
+  "\nIn all: {sum}\n{verdict(design.has_one_band_each(), plan.is_least)}\n"
+}
+
+table verdict(has_one_band_each: Bool, is_least: Bool) -> Str {
+  true  | true  => "No other way to cut needs less weaving."
+  true  | false => "This is the least weaving found. Not every choice of starting points was tried."
+  false | true  => "This is the best way to cut."
+  false | false => "This is the best way found. Not every way was tried."
+}
+
+// Bands are numbered within their pattern.
+fn number_of(bands: [Band], index: Size) -> Int {
+  require index < bands.size
+
+  bands[..index].count(band => band.pattern == bands[index].pattern) + 1
+}
+
+fn title(design: Design, band: Band, number: Int) -> Text {
+  name = design.patterns[band.pattern].name
+  if design.has_one_band_each() { "Pattern {name}" } else { "Pattern {name}, band {number}" }
+}
+
+fn describe_band(design: Design, band: Band, number: Int) -> Text {
+  proved require band.is_accounted_for(design.length, design.hem)
+  claim if band.on_hand is none {
+    result.starts_with(
+      "{title(design, band, number)}: weave {shown(band.totals.woven)} {design.unit}."
+    )
+  }
+
+  claim result.contains(in_columns(rows_of(design, design.patterns[band.pattern], band)))
+
+  pattern = design.patterns[band.pattern]
+  (source, sum) = match band.on_hand {
+    some(had) =>
+      ("{design.measure(had.length)} on hand (line {had.line})", sum_on_hand(design, band.totals))
+    none => ("weave {design.measure(band.totals.woven)}", sum_woven(design, band.totals))
+  }
+
+  "{title(design, band, number)}: {source}. "
     + "It repeats every {design.measure(pattern.repeat())}.\n"
     + in_columns(rows_of(design, pattern, band))
-    + "  {describe_totals(design, band.totals)}\n"
+    + "  {sum}\n"
 }
 
 // The empty cell indents the table.
@@ -74,10 +110,10 @@ spec fn Row.spans(self, from: Int, to: Int) -> Bool {
   worth(@from) == from and worth(@to) == to and worth(@length) == to - from
 }
 
-spec fn Row.tells_of(self, design: Design, pattern: Pattern, cut: Cut) -> Bool {
+spec fn Row.tells_of(self, design: Design, pattern: Pattern, band: Band, cut: Cut) -> Bool {
   @spans(cut.from, cut.to)
     and @purpose == "strip {cut.strip + 1}"
-    and leads_to(@begins, design, pattern, cut.from)
+    and leads_to(@begins, design, pattern, (band.on_hand?.start else 0) + cut.from)
 }
 
 // Where the weaver ends up if she measures off each row in turn. It's none if a row doesn't begin
@@ -91,14 +127,16 @@ spec fn measured_off(rows: [Row]) -> Int? {
 
 fn rows_of(design: Design, pattern: Pattern, band: Band) -> List<Row> {
   proved require band.is_accounted_for(design.length, design.hem)
-  claim measured_off(result) == band.totals.woven
+  claim measured_off(result)
+    == if band.on_hand is some(had) { had.length } else { band.totals.woven }
 
-  // Apart from waste, there's just a row for each cut.
+  // Apart from waste, there's just a row for each cut, and one for anything that's left.
   claim every cut in band.cuts {
-    any row in result { row.tells_of(design, pattern, cut) }
+    any row in result { row.tells_of(design, pattern, band, cut) }
   }
 
-  claim result.count(row => row.purpose != "waste") == band.cuts.size
+  claim result.count(row => row.purpose != "waste") == band.cuts.size + min(band.totals.left, 1)
+  claim if band.totals.left > 0 { result.last() is some(row) and row.purpose == "left" }
 
   var rows = List<Row>()
   for index, cut in band.cuts {
@@ -110,10 +148,12 @@ fn rows_of(design: Design, pattern: Pattern, band: Band) -> List<Row> {
       rows.push(Row.new(cut.from - cut.waste, cut.from, "waste", ""))
     }
 
-    piece = Row.new(cut.from, cut.to, "strip {cut.strip + 1}", landmark(design, pattern, cut.from))
-    rows.push(piece)
+    begins = landmark(design, pattern, band.start() + cut.from)
+    rows.push(Row.new(cut.from, cut.to, "strip {cut.strip + 1}", begins))
   }
 
+  Totals { left, on_hand, .. } = band.totals
+  if left > 0 { rows.push(Row.new(on_hand - left, on_hand, "left", "")) }
   rows
 }
 
@@ -156,7 +196,14 @@ fn landmark(design: Design, pattern: Pattern, mark: Int) -> Text {
   if depth == 0 { "at {named}" } else { "{design.measure(depth)} into {named}" }
 }
 
-fn describe_totals(design: Design, totals: Totals) -> Text {
+fn sum_woven(design: Design, totals: Totals) -> Text {
+  "{sum_cut(totals)} = {design.measure(totals.woven)} woven"
+}
+
+fn sum_on_hand(design: Design, totals: Totals) -> Text {
+  "{sum_cut(totals)} + left {shown(totals.left)} = {design.measure(totals.on_hand)} on hand"
+}
+
+fn sum_cut(totals: Totals) -> Text {
   "pieces {shown(totals.pieces)} + hems {shown(totals.hems)} + waste {shown(totals.waste)}"
-    + " = {design.measure(totals.woven)} woven"
 }

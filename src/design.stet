@@ -158,6 +158,9 @@ pub fn Design.strip_beyond_warp(self) -> Size? {
   none
 }
 
+// Without a warp or a band on hand, each pattern is simply woven as one band.
+pub fn Design.has_one_band_each(self) -> Bool { @warp is none and @on_hand.is_empty() }
+
 pub fn Design.is_woven(self, pattern: Size) -> Bool {
   @on_hand.any(band => band.pattern == pattern)
 }

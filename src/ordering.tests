@@ -1,5 +1,6 @@
 import random
 import ./model
+import ./stock { Stock }
 
 test "pieces that follow on from each other waste nothing" {
   pieces = [
@@ -18,7 +19,7 @@ test "no other order is shorter" (seed: u64) {
   order = best_order(pieces, repeat, length)
   expect order.sorted_by(piece => piece.strip) == pieces
 
-  totals = cutting.mark_band(order, repeat, length, 0).totals
+  totals = cutting.mark_band(Stock.to_weave(0, none, repeat, length), order, length, 0).totals
   expect totals.woven == model.shortest_band(pieces.map(piece => piece.start), repeat, length)
   expect totals.waste == least_waste(pieces, repeat, length)
 }

@@ -6,10 +6,11 @@ import ./inspection { sewn }
 import ./layout
 import ./ordering
 import ./solver
+import ./stock { Stock }
 
 pub data Plan {
-  bands: List<Band>,  // one for each pattern
-  marks: List<Int>,   // for each strip, where its piece begins along its band
+  bands: List<Band>,  // in the order of the page
+  marks: List<Int>,   // for each strip, where its piece begins, from its band's first repeat
   is_least: Bool,     // whether it's known that no other plan needs less weaving
 }
 
@@ -42,12 +43,26 @@ pub fn make(design: Design) -> Plan? {
     every band in plan.bands { band.is_accounted_for(design.length, design.hem) }
   }
 
+  claim if result is some(plan) {
+    plan.has_her_bands(design) and every band in plan.bands { band.is_workable(design.warp) }
+  }
+
   :solved(seams) = solver.solve(design) else return none
   chosen = layout.choose(design, seams, layout.beam_width(seams))
   bands = mark_bands(design, chosen.starts)
-  cuts = bands.flat_map(band => band.cuts).sorted_by(cut => cut.strip)
-  plan = Plan { bands, marks: cuts.map(cut => cut.from), is_least: chosen.is_least }
+  by_strip = bands.flat_map(band => band.cuts.map(cut => (cut.strip, band.start() + cut.from)))
+  plan = Plan {
+    bands,
+    marks: by_strip.sorted().map(((_, mark)) => mark),
+    is_least: chosen.is_least and design.has_one_band_each(),
+  }
+
   if not plan.has_one_piece_per_strip(design) { panic("a strip doesn't have exactly one piece") }
+  if not plan.has_her_bands(design) { panic("the bands on hand aren't those of the design") }
+  for band in plan.bands {
+    if not band.is_workable(design.warp) { panic("a piece is on a flaw, or has no room") }
+  }
+
   for alignment in design.alignments {
     leading = sewn(design, alignment.leader.strip, plan.marks[alignment.leader.strip])
     following = sewn(design, alignment.partner.strip, plan.marks[alignment.partner.strip])
@@ -62,9 +77,20 @@ fn mark_bands(design: Design, starts: [Int]) -> List<Band> {
 
   var bands = List<Band>()
   for index, pattern in design.patterns {
+    for had in design.on_hand.filter(each => each.pattern == index) {
+      uncut = Stock.woven(had, pattern.repeat(), design.cut_length())
+      bands.push(cutting.mark_band(uncut, [], design.length, design.hem))
+    }
+
     pieces = layout.pieces_of(design, starts, index)
+    if pieces.is_empty() { continue }
+    stock = Stock.to_weave(index, design.warp, pattern.repeat(), design.cut_length())
     order = ordering.best_order(pieces, pattern.repeat(), design.cut_length())
-    bands.push(cutting.mark_band(order, pattern.repeat(), design.length, design.hem))
+
+    // The warp always has room for one piece.
+    for run in order.chunks(if design.warp is none { order.size } else { 1 }) {
+      bands.push(cutting.mark_band(stock, run, design.length, design.hem))
+    }
   }
 
   bands
@@ -73,43 +99,54 @@ fn mark_bands(design: Design, starts: [Int]) -> List<Band> {
 // Every cut is for a strip of its band's pattern, at the mark that was inspected for that strip,
 // and every strip has just one cut.
 spec fn Plan.cuts_match_strips(self, design: Design) -> Bool {
-  (every pattern, band in @bands {
+  (every band in @bands {
     every cut in band.cuts {
-      design.strips.get(cut.strip) == pattern and @marks.get(cut.strip) == cut.from
+      design.strips.get(cut.strip) == band.pattern
+        and @marks.get(cut.strip) is some(mark)
+        and mark == (band.on_hand?.start else 0) + cut.from
     }
   })
-    and every strip, pattern in design.strips {
-      pattern < @bands.size and @bands[pattern].cuts.count(cut => cut.strip == strip) == 1
+    and every strip in 0..design.strips.size {
+      @bands.sum(band => band.cuts.count(cut => cut.strip == strip)) == 1
     }
 }
 
-// Each strip is cut once, from its own pattern's band and at its mark, and nothing else is cut.
+// Each strip is cut once, from a band of its own pattern and at its mark, and nothing else is cut.
 fn Plan.has_one_piece_per_strip(self, design: Design) -> Bool {
   claim if result { @cuts_match_strips(design) }
 
-  for pattern, band in @bands {
+  for band in @bands {
     for cut in band.cuts {
-      if design.strips.get(cut.strip) != pattern or @marks.get(cut.strip) != cut.from {
-        return false
-      }
+      if design.strips.get(cut.strip) != band.pattern { return false }
+      if @marks.get(cut.strip) != band.start() + cut.from { return false }
     }
   }
 
   @marks.size == design.strips.size and every strip in 0..design.strips.size {
-    @bands[design.strips[strip]].cuts.count(cut => cut.strip == strip) == 1
+    @bands.sum(band => band.cuts.count(cut => cut.strip == strip)) == 1
   }
+}
+
+// The plan has each of her bands once, just as she described it, and no other that isn't new.
+fn Plan.has_her_bands(self, design: Design) -> Bool {
+  @bands.filter_map(band => band.on_hand) == design.on_hand.sorted_by(had => had.pattern)
+    and @bands.all(band => (band.on_hand?.pattern else band.pattern) == band.pattern)
 }
 
 pub fn Plan.totals(self) -> Totals {
   claim if @bands.all(band => band.totals.adds_up()) { result.adds_up() }
   claim result.pieces == @bands.sum(band => band.totals.pieces)
   claim result.hems == @bands.sum(band => band.totals.hems)
+  claim result.left == @bands.sum(band => band.totals.left)
+  claim result.on_hand == @bands.sum(band => band.totals.on_hand)
   claim result.woven == @bands.sum(band => band.totals.woven)
 
   Totals {
     pieces: @bands.sum(band => band.totals.pieces),
     hems: @bands.sum(band => band.totals.hems),
     waste: @bands.sum(band => band.totals.waste),
+    left: @bands.sum(band => band.totals.left),
+    on_hand: @bands.sum(band => band.totals.on_hand),
     woven: @bands.sum(band => band.totals.woven),
   }
 }

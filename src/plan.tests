@@ -35,7 +35,7 @@ test "the inspection refuses a missing, extra, moved or wrongly patterned piece"
     0 => plan.bands[0].cuts.clear()
     1 => plan.bands[0].cuts.push(plan.bands[1].cuts[0])
     2 => plan.marks[0] += 1
-    else => plan.bands.swap(0, 1)
+    else => swap(edit plan.bands[0].cuts, edit plan.bands[1].cuts)
   }
 
   expect not plan.has_one_piece_per_strip(design)
@@ -87,4 +87,35 @@ test "an alignment isn't met by leaving its partner off the cloth, though that w
 
   // The star's middle is 154 along its band, and comes at the very bottom of the cloth.
   expect make(design)?.marks is some([5_200_000, 3_200_000])
+}
+
+const stocked = "length 9\npattern p\nblock a 7\nstrips p\nwarp 16\nhave p 8\nflaw 1 to 2\nhave p 3"
+
+test "the inspection refuses a band on hand that's lost, doubled or altered" {
+  design = reader.read_design(stocked)
+  var plan = make(design) else panic("nothing was asked")
+  match each(0..4) {
+    0 => _ = plan.bands.remove(0)
+    1 => plan.bands[1] = plan.bands[0]
+    2 => plan.bands[0].pattern = 1
+    else => if edit plan.bands[0].on_hand is some(had) { had.flaws.clear() }
+  }
+
+  expect not plan.has_her_bands(design)
+}
+
+test "the inspection refuses a piece on a flaw or off its band, and a band beyond the warp" {
+  plan = make(reader.read_design(stocked)) else panic("nothing was asked")
+  expect plan.bands[2].is_workable(900_000) and not plan.bands[2].is_workable(899_999)
+  (from, to, is_workable) = each(
+    (0, 100_000, true),
+    (200_000, 800_000, true),
+    (-1, 100_000, false),
+    (0, 100_001, false),
+    (0, 800_000, false),
+    (199_999, 800_000, false),
+    (200_000, 800_001, false),
+  )
+  band = Band { ..plan.bands[0], cuts: [cutting.Cut { strip: 0, waste: from, from, to }] }
+  expect band.is_workable(1) == is_workable
 }
