@@ -236,3 +236,11 @@ test "a woven pattern is named once, and only if it had an adjustable block" wit
     expect run_command("-", input: input) == CommandResult { exit_code: 1, stdout }
   })
 }
+
+test "every page is true of her warp and her bands" (seed: u64) {
+  var rng = random.new(seed)
+  for drawn in [model.small_design(edit rng), model.workable_design(edit rng).0] {
+    design = weaver.scaled(model.with_bands(drawn, edit rng), 6_250)
+    if solver.solve(design) is :solved(_) { expect_true_page(design, answer(design).1) }
+  }
+}

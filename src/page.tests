@@ -1,6 +1,6 @@
 // Follows a printed page as a weaver would, knowing only her design, and expects each word of it to
 // be true. Like the model, it calls none of the program's functions.
-import ./design { Design, Pattern }
+import ./design { Design, OnHand, Pattern }
 import ./model { Laid }
 
 // The lines that are still to be read, without the blank ones.
@@ -43,19 +43,27 @@ pub fn measured(number: Str) -> Int {
   "{whole}{places}".to_int() else panic("'{number}' isn't a length")
 }
 
+// What came of one band. `used` runs up to its last cut.
+type Outcome { pieces: Int, used: Int, on_hand: Int, woven: Int }
+
+fn has_new_lines(design: Design) -> Bool { design.warp is not none or design.on_hand.size > 0 }
+
 // Cuts every band as the page says, and returns where each strip's piece began.
 pub fn Page.cut_pieces(edit self, design: Design) -> List<Int> {
   @read_heading(design)
-  var marks = Map<Int, Int>(), woven = 0
-  for pattern in 0..design.patterns.size {
-    if design.strips.has(pattern) { woven += @cut_band(design, pattern, edit marks) }
+  var marks = Map<Int, Int>(), bands = List<Outcome>()
+  for pattern in 0..design.patterns.size { bands.append(@cut_pattern(design, pattern, edit marks)) }
+  @read_totals("In all:", design, bands)
+  (best, best_found) = if has_new_lines(design) {
+    ("This is the best way to cut.", "This is the best way found. Not every way was tried.")
+  } else {
+    (
+      "No other way to cut needs less weaving.",
+      "This is the least weaving found. Not every choice of starting points was tried.",
+    )
   }
 
-  @read_totals("In all:", design, design.strips.size, woven)
-  if @accept("No other way to cut needs less weaving.") is none {
-    _ = @read("This is the least weaving found. Not every choice of starting points was tried.")
-  }
-
+  if @accept(best) is none { _ = @read(best_found) }
   List.filled_by(design.strips.size, strip => marks.get(strip) else panic("a strip has no piece"))
 }
 
@@ -69,36 +77,95 @@ fn Page.read_heading(edit self, design: Design) {
     expect @read(form).map(measured) == [cut_length, design.hem]
   }
 
-  _ = @read("Begin each pattern with its first block, and measure the marks from there.")
+  if has_new_lines(design) {
+    _ = @read(
+      "Begin each new band with its first block. Measure marks from their band's beginning."
+    )
+  } else {
+    _ = @read("Begin each pattern with its first block, and measure the marks from there.")
+  }
 }
 
-// Returns the length woven.
-fn Page.cut_band(edit self, design: Design, index: Size, edit marks: Map<Int, Int>) -> Int {
+fn Page.cut_pattern(
+  edit self,
+  design: Design,
+  index: Size,
+  edit marks: Map<Int, Int>,
+) -> List<Outcome> {
+  earlier = marks.size
+  var bands = List<Outcome>()
+  for had in design.on_hand.filter(each => each.pattern == index) {
+    bands.push(@cut_band(design, index, bands.size + 1, had, edit marks))
+  }
+
+  var longest: Int = design.warp else Int.max_value()
+  while marks.size < earlier + design.strips.count(each => each == index) {
+    band = @cut_band(design, index, bands.size + 1, none, edit marks)
+    expect 0 < band.woven <= longest
+    longest = band.woven
+    bands.push(band)
+  }
+
+  expect has_new_lines(design) or bands.size <= 1
+
+  // Pieces that begin alike go to their strips in rising order.
+  repeat = design.patterns[index].blocks.sum(block => block.length)
+  for _, alike in marks.entry_list()[earlier..].group_by(entry => entry.value % repeat) {
+    expect alike.map(entry => entry.key).is_sorted()
+  }
+
+  bands
+}
+
+fn Page.cut_band(
+  edit self,
+  design: Design,
+  index: Size,
+  number: Int,
+  had: OnHand?,
+  edit marks: Map<Int, Int>,
+) -> Outcome {
   pattern = design.patterns[index]
-  form = "Pattern {pattern.name}: weave _ {design.unit}. It repeats every _ {design.unit}."
-  heading = @read(form).map(measured)
+  title = if has_new_lines(design) { "{pattern.name}, band {number}" } else { "{pattern.name}" }
+  source = match had {
+    some(band) => "_ {design.unit} on hand (line {band.line})"
+    none => "weave _ {design.unit}"
+  }
+
+  heading = @read("Pattern {title}: {source}. It repeats every _ {design.unit}.").map(measured)
   _ = @read("From To Length Use Begins")
 
-  count = design.strips.count(each => each == index)
-  var reached = 0
-  for _ in 0..count {
+  var reached = 0, pieces = 0
+  while not @lines[0].contains("+") and not @lines[0].ends_with("left") {
     if @accept("_ _ _ waste") is some(cells) { cut_off(cells, edit reached) }
-    mark = reached
-    (block, depth) = count_blocks_to(pattern, mark)
+    (mark, start) = (reached, had?.start else 0)
+    (block, depth) = count_blocks_to(pattern, start + mark)
     begins = if depth == 0 { "at {block}" } else { "_ {design.unit} into {block}" }
     cells = @read("_ _ _ strip _ {begins}")
     if depth > 0 { expect measured(cells[4]) == depth }
     cut_off(cells, edit reached)
     expect reached - mark == design.hem + design.length + design.hem
+    if had is some(band) {
+      expect not band.flaws.any(flaw => flaw.from < reached and mark < flaw.to)
+    }
 
     strip = (cells[3].to_int() else panic("a strip has a number")) - 1
     expect design.strips[strip] == index and not marks.has(strip)
-    marks[strip] = mark
+    marks[strip] = start + mark
+    pieces += 1
+  }
+
+  used = reached
+  if had is some(band) {
+    if @accept("_ _ _ left") is some(cells) { cut_off(cells, edit reached) }
+    expect reached == band.length
   }
 
   expect heading == [reached, pattern.blocks.sum(block => block.length)]
-  @read_totals("", design, count, reached)
-  reached
+  woven = if had is none { reached } else { 0 }
+  outcome = Outcome { pieces, used, on_hand: reached - woven, woven }
+  @read_totals("", design, [outcome])
+  outcome
 }
 
 // A row has to begin where the last one ended, and be as long as it says.
@@ -125,10 +192,21 @@ fn count_blocks_to(pattern: Pattern, mark: Int) -> (Text, Int) {
   }
 }
 
-fn Page.read_totals(edit self, label: Str, design: Design, count: Int, woven: Int) {
+fn Page.read_totals(edit self, label: Str, design: Design, bands: [Outcome]) {
+  (count, used) = (bands.sum(band => band.pieces), bands.sum(band => band.used))
+  (on_hand, woven) = (bands.sum(band => band.on_hand), bands.sum(band => band.woven))
   (pieces, hems) = (count * design.length, count * 2 * design.hem)
-  totals = @read("{label} pieces _ + hems _ + waste _ = _ {design.unit} woven").map(measured)
-  expect totals == [pieces, hems, woven - pieces - hems, woven]
+  (waste, left) = (used - pieces - hems, on_hand + woven - used)
+  cut = "{label} pieces _ + hems _ + waste _"
+  if on_hand == 0 {
+    expect @read("{cut} = _ {design.unit} woven").map(measured) == [pieces, hems, waste, woven]
+  } else if label.is_empty() {
+    expect @read("{cut} + left _ = _ {design.unit} on hand").map(measured)
+      == [pieces, hems, waste, left, on_hand]
+  } else {
+    expect @read("{cut} + left _ = _ {design.unit} on hand + _ {design.unit} woven").map(measured)
+      == [pieces, hems, waste, left, on_hand, woven]
+  }
 }
 
 // Compares the preview with the cloth that these marks give. Returns how far down it was drawn.

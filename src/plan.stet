@@ -85,7 +85,8 @@ fn mark_bands(design: Design, starts: [Int]) -> List<Band> {
     pieces = layout.pieces_of(design, starts, index)
     if pieces.is_empty() { continue }
     stock = Stock.to_weave(index, design.warp, pattern.repeat(), design.cut_length())
-    order = ordering.best_order(pieces, pattern.repeat(), design.cut_length())
+    var order = ordering.best_order(pieces, pattern.repeat(), design.cut_length())
+    if design.warp is not none { order.sort_by(piece => (-piece.start, piece.strip)) }
 
     // The warp always has room for one piece.
     for run in order.chunks(if design.warp is none { order.size } else { 1 }) {
