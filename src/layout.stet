@@ -13,7 +13,11 @@ import ./spans { Span }
 pub data Layout { starts: List<Int>, is_least: Bool }
 
 // Starts for the strips so far. Those from `group` on may slide later by any amount below `room`.
-type Candidate { starts: List<Int>, group: Size, room: Int }
+pub data Candidate { starts: List<Int>, group: Size, room: Int }
+
+// Candidates for the whole cloth, least wasteful first. If it's exhaustive, they and their slides
+// give every set of pieces that the alignments allow.
+pub data Beam { candidates: List<Candidate>, is_exhaustive: Bool }
 
 // A cloth with more strips or more links keeps fewer candidates, so that it takes no longer.
 pub fn beam_width(seams: [Seam]) -> Int {
@@ -23,6 +27,12 @@ pub fn beam_width(seams: [Seam]) -> Int {
 }
 
 pub fn choose(design: Design, seams: [Seam], width: Int) -> Layout {
+  beam = search(design, seams, width)
+  starts = beam.candidates[0].starts
+  Layout { starts, is_least: beam.is_exhaustive or waste(design, starts) == 0 }
+}
+
+pub fn search(design: Design, seams: [Seam], width: Int) -> Beam {
   var beam: List<Candidate> = [Candidate { starts: [], group: 0, room: 1 }]
   var is_exhaustive = seams.all(seam => seam is :tied(_))
   for _ in design.strips {
@@ -40,8 +50,7 @@ pub fn choose(design: Design, seams: [Seam], width: Int) -> Layout {
     beam = ranked.first_items(width).map(entry => entry.1)
   }
 
-  starts = beam[0].starts
-  Layout { starts, is_least: is_exhaustive or waste(design, starts) == 0 }
+  Beam { candidates: beam, is_exhaustive }
 }
 
 // The pieces to cut from one pattern's band.
@@ -69,9 +78,14 @@ fn Candidate.last_start(self) -> Int { @starts[@starts.size - 1] }
 // The starts that the last strip could slide to.
 fn Candidate.reach(self) -> Span { Span { from: @last_start(), to: @last_start() + @room } }
 
-fn Candidate.confined_to(self, reach: Span) -> Candidate {
+pub fn Candidate.slid_by(self, slide: Int) -> List<Int> {
   var starts = @starts
-  for strip in @group..starts.size { starts[strip] += reach.from - @last_start() }
+  for strip in @group..starts.size { starts[strip] += slide }
+  starts
+}
+
+fn Candidate.confined_to(self, reach: Span) -> Candidate {
+  starts = @slid_by(reach.from - @last_start())
   Candidate { starts, group: @group, room: reach.to - reach.from }
 }
 

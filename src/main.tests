@@ -241,6 +241,7 @@ test "every page is true of her warp and her bands" (seed: u64) {
   var rng = random.new(seed)
   for drawn in [model.small_design(edit rng), model.workable_design(edit rng).0] {
     design = weaver.scaled(model.with_bands(drawn, edit rng), 6_250)
-    if solver.solve(design) is :solved(_) { expect_true_page(design, answer(design).1) }
+    made = plan.make(design, effort: 3_000) else continue
+    expect_true_page(design, page_for(design, made))
   }
 }

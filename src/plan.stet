@@ -1,21 +1,23 @@
 // Turns a design into cutting marks. The solver and the searches only propose: their answer is
 // inspected, at the marks that the weaver will really cut, before it's returned.
-import ./cutting { Band, Totals }
+import ./allotting
+import ./cutting { Band, Piece, Totals }
 import ./design { Design }
 import ./inspection { sewn }
 import ./layout
 import ./ordering
-import ./solver
+import ./solver { Seam }
 import ./stock { Stock }
+import ./supply { Allotment, Supply, supplies_of }
 
 pub data Plan {
   bands: List<Band>,  // in the order of the page
   marks: List<Int>,   // for each strip, where its piece begins, from its band's first repeat
-  is_least: Bool,     // whether it's known that no other plan needs less weaving
+  is_least: Bool,     // whether it's known that no other plan is better
 }
 
 // Returns none if the alignments conflict.
-pub fn make(design: Design) -> Plan? {
+pub fn make(design: Design, effort: Int = allotting.full_effort) -> Plan? {
   claim if result is some(plan) {
     every alignment in design.alignments {
       inspection.holds(
@@ -48,14 +50,10 @@ pub fn make(design: Design) -> Plan? {
   }
 
   :solved(seams) = solver.solve(design) else return none
-  chosen = layout.choose(design, seams, layout.beam_width(seams))
-  bands = mark_bands(design, chosen.starts)
+  (loads, is_least) = propose(design, seams, effort)
+  bands = mark_bands(design, loads)
   by_strip = bands.flat_map(band => band.cuts.map(cut => (cut.strip, band.start() + cut.from)))
-  plan = Plan {
-    bands,
-    marks: by_strip.sorted().map(((_, mark)) => mark),
-    is_least: chosen.is_least and design.has_one_band_each(),
-  }
+  plan = Plan { bands, marks: by_strip.sorted().map(((_, mark)) => mark), is_least }
 
   if not plan.has_one_piece_per_strip(design) { panic("a strip doesn't have exactly one piece") }
   if not plan.has_her_bands(design) { panic("the bands on hand aren't those of the design") }
@@ -72,29 +70,69 @@ pub fn make(design: Design) -> Plan? {
   plan
 }
 
-fn mark_bands(design: Design, starts: [Int]) -> List<Band> {
-  claim every band in result { band.is_accounted_for(design.length, design.hem) }
+// The pieces to cut from one band, in order.
+type Load { stock: Stock, pieces: List<Piece> }
 
-  var bands = List<Band>()
-  for index, pattern in design.patterns {
-    for had in design.on_hand.filter(each => each.pattern == index) {
-      uncut = Stock.woven(had, pattern.repeat(), design.cut_length())
-      bands.push(cutting.mark_band(uncut, [], design.length, design.hem))
-    }
+// Also returns whether these loads are known to be the best.
+fn propose(design: Design, seams: [Seam], effort: Int) -> (List<Load>, Bool) {
+  if design.has_one_band_each() {
+    chosen = layout.choose(design, seams, layout.beam_width(seams))
+    return (one_load_each(design, chosen.starts), chosen.is_least)
+  }
 
-    pieces = layout.pieces_of(design, starts, index)
+  choice = allotting.choose(design, seams, effort)
+  loads = supplies_of(design).flat_map(supply => loads_of(design, supply, choice.allotment))
+  (loads, choice.is_best)
+}
+
+fn one_load_each(design: Design, starts: [Int]) -> List<Load> {
+  var loads = List<Load>()
+  for pattern, supply in supplies_of(design) {
+    (stock, pieces) = (supply.to_weave, layout.pieces_of(design, starts, pattern))
     if pieces.is_empty() { continue }
-    stock = Stock.to_weave(index, design.warp, pattern.repeat(), design.cut_length())
-    var order = ordering.best_order(pieces, pattern.repeat(), design.cut_length())
-    if design.warp is not none { order.sort_by(piece => (-piece.start, piece.strip)) }
+    loads.push(Load { stock, pieces: ordering.best_order(pieces, stock.repeat, stock.cut_length) })
+  }
 
-    // The warp always has room for one piece.
-    for run in order.chunks(if design.warp is none { order.size } else { 1 }) {
-      bands.push(cutting.mark_band(stock, run, design.length, design.hem))
+  loads
+}
+
+// One pattern's bands as the page lists them: those on hand, and then new ones, longest first.
+fn loads_of(design: Design, supply: Supply, allotment: Allotment) -> List<Load> {
+  var by_band = Map<Size, Load>()
+  for band, stock in supply.on_hand { by_band[band] = Load { stock, pieces: [] } }
+  for pick in allotment.sharing.picks {
+    if design.strips[pick.strip] != supply.to_weave.pattern { continue }
+    edit load = by_band.get_or_insert(pick.band, Load { stock: supply.to_weave, pieces: [] })
+    load.pieces.push(Piece { strip: pick.strip, start: allotment.starts[pick.strip] })
+  }
+
+  var loads = by_band.values()
+  loads[supply.on_hand.size..].sort_by_int(load => -load.marked(design).totals.woven)
+  in_rising_order(loads)
+}
+
+// Gives pieces that start alike to their strips from left to right.
+fn in_rising_order(take loads: List<Load>) -> List<Load> {
+  last_first = loads.flat_map(load => load.pieces).sorted_by(piece => -piece.strip)
+  var waiting = last_first.group_by(piece => piece.start)
+  for edit load in loads {
+    for edit piece in load.pieces {
+      edit alike = waiting.get(piece.start) else panic("each start has its pieces")
+      piece = alike.pop() else panic("each piece is taken once")
     }
   }
 
-  bands
+  loads
+}
+
+fn Load.marked(self, design: Design) -> Band {
+  cutting.mark_band(@stock, @pieces, design.length, design.hem)
+}
+
+fn mark_bands(design: Design, loads: [Load]) -> List<Band> {
+  claim every band in result { band.is_accounted_for(design.length, design.hem) }
+
+  loads.map(load => load.marked(design))
 }
 
 // Every cut is for a strip of its band's pattern, at the mark that was inspected for that strip,

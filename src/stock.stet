@@ -56,5 +56,15 @@ pub fn Stock.next_mark(self, at: Int, start: Int) -> Int {
 // Where that piece would end, or none if the band has no room for it.
 pub fn Stock.next_end(self, at: Int, start: Int) -> Int? {
   end = @next_mark(at, start) + @cut_length
-  if @limit is some(limit) and end > limit { none } else { end }
+  if @reaches(end) { end } else { none }
+}
+
+pub fn Stock.reaches(self, end: Int) -> Bool { not (@limit is some(limit) and end > limit) }
+
+// The start of a piece at the beginning of each flawless stretch that's long enough for one.
+pub fn Stock.openings(self) -> List<Int> {
+  marks: List<Int> = [0] + @flaws.map(flaw => flaw.to)
+  marks
+    .filter(mark => @first_clear(mark) == mark and @reaches(mark + @cut_length))
+    .map(mark => (@start() + mark) % @repeat)
 }

@@ -1,0 +1,98 @@
+// Chooses the starts, and the band for each piece, for a design with a warp or bands on hand.
+//
+// If every cut of a plan can move a little earlier, that gives a better plan. So in the best one,
+// either the alignments allow no earlier starts, or a piece begins just where its band does or a
+// flaw ends. That leaves few layouts to try, and in each of them the patterns are independent.
+import ./cutting { Piece }
+import ./design { Design }
+import ./filling
+import ./layout { Beam, Candidate }
+import ./solver { Seam }
+import ./supply { Allotment, Sharing, Supply, supplies_of }
+
+// `is_best` says that no other plan costs less. If it's false, that isn't known.
+pub data Choice { allotment: Allotment, is_best: Bool }
+
+// Roughly how many times each stage of the search may try a piece on a band.
+pub const full_effort = 20_000_000
+
+pub fn choose(design: Design, seams: [Seam], effort: Int) -> Choice {
+  beam = layout.search(design, seams, layout.beam_width(seams))
+  choose_from(design, beam, effort)
+}
+
+fn choose_from(design: Design, beam: Beam, effort: Int) -> Choice {
+  supplies = supplies_of(design)
+  layouts = layouts_to_try(design, supplies, beam.candidates, layout_limit(design, effort))
+  var found = layouts.map(starts => allot(design, supplies, starts, filling.fill))
+  if not design.on_hand.is_empty() {
+    found.push(with_none_on_hand(design, supplies, beam, effort))
+  }
+
+  Choice { allotment: cheapest(found), is_best: false }
+}
+
+fn cheapest(allotments: [Allotment]) -> Allotment {
+  allotments.min_by(each => each.sharing.cost) else panic("the solver allows some starts")
+}
+
+// The plan that she'd get without her `have` lines, which the search has to match at least.
+fn with_none_on_hand(design: Design, supplies: [Supply], beam: Beam, effort: Int) -> Allotment {
+  var allotment = choose_from(Design { ..design, on_hand: [] }, beam, effort).allotment
+  for edit pick in allotment.sharing.picks {
+    pick.band += supplies[design.strips[pick.strip]].on_hand.size
+  }
+
+  allotment
+}
+
+fn flaw_count(design: Design) -> Int { design.on_hand.sum(band => band.flaws.size) }
+
+// How many layouts there's time to fill the bands for. Even the smallest takes some setting up.
+fn layout_limit(design: Design, effort: Int) -> Int {
+  strips = design.strips.size
+  effort / (100 + strips * (strips + design.on_hand.size + flaw_count(design)))
+}
+
+// The starts at which the best plan may lie. This stops as soon as it has more than `limit`.
+fn layouts_to_try(
+  design: Design,
+  supplies: [Supply],
+  candidates: [Candidate],
+  limit: Int,
+) -> List<List<Int>> {
+  openings = supplies.map(supply => supply.openings())
+  var layouts = Set<List<Int>>()
+  for candidate in candidates {
+    var slides = Set.of([0])
+    for strip in candidate.group..design.strips.size {
+      for opening in openings[design.strips[strip]] {
+        slide = opening - candidate.starts[strip]
+        if 0 < slide < candidate.room { slides.add(slide) }
+      }
+    }
+
+    for slide in slides {
+      layouts.add(candidate.slid_by(slide))
+      if layouts.size > limit { return layouts.keys() }
+    }
+  }
+
+  layouts.keys()
+}
+
+fn allot(
+  design: Design,
+  supplies: [Supply],
+  starts: [Int],
+  share: fn(Supply, [Piece]) -> Sharing,
+) -> Allotment {
+  var sharing = Sharing {}
+  for pattern, supply in supplies {
+    part = share(supply, layout.pieces_of(design, starts, pattern))
+    sharing.picks.extend(part.picks)
+    sharing.cost = sharing.cost.plus(part.cost)
+  }
+
+  Allotment { starts, sharing }
+}
