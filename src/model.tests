@@ -242,6 +242,48 @@ pub fn least_weaving(design: Design, layout: [Int]) -> Int {
   woven
 }
 
+// The least new bands, weaving and length used on hand that give pieces with these starts, found by
+// trying every order and every place to go on to the next band. `at` is the last cut on this band.
+pub fn least_cost_of(
+  design: Design,
+  pattern: Size,
+  starts: [Int],
+  band: Int = 0,
+  at: Int = 0,
+) -> (Int, Int, Int) {
+  had: OnHand? = design.on_hand.filter(each => each.pattern == pattern).get(band)
+  so_far = if had is none { (min(at, 1), at, 0) } else { (0, 0, at) }
+  if starts.is_empty() { return so_far }
+
+  var costs = List<(Int, Int, Int)>()
+  if had is not none or at > 0 {
+    costs.push(added(so_far, least_cost_of(design, pattern, starts, band + 1)))
+  }
+
+  repeat = design.patterns[pattern].blocks.sum(block => block.length)
+  piece = design.hem + design.length + design.hem
+  whole = had else OnHand { pattern, length: design.warp else 1_000_000 }
+  OnHand { length, start: begins, flaws, .. } = whole
+  for index, start in starts {
+    var mark = at, others = copy starts
+    _ = others.remove(index)
+    while (begins + mark) % repeat != start
+        or flaws.any(flaw => flaw.from < mark + piece and mark < flaw.to) {
+      mark += 1
+    }
+
+    if mark + piece <= length {
+      costs.push(least_cost_of(design, pattern, others, band, mark + piece))
+    }
+  }
+
+  costs.min() else panic("a new band has room for any piece")
+}
+
+fn added(a: (Int, Int, Int), b: (Int, Int, Int)) -> (Int, Int, Int) {
+  (a.0 + b.0, a.1 + b.1, a.2 + b.2)
+}
+
 pub fn shortest_warp(design: Design) -> Int {
   longest = List.filled_by(design.strips.size, strip => repeat_of(design, strip)).max()
     else panic("the cloth has a strip")
