@@ -7,8 +7,10 @@ import ./cutting { Piece }
 import ./design { Design }
 import ./filling
 import ./layout { Beam, Candidate }
+import ./packing
 import ./solver { Seam }
 import ./supply { Allotment, Sharing, Supply, supplies_of }
+import ./ties { Ties }
 
 // `is_best` says that no other plan costs less. If it's false, that isn't known.
 pub data Choice { allotment: Allotment, is_best: Bool }
@@ -16,20 +18,58 @@ pub data Choice { allotment: Allotment, is_best: Bool }
 // Roughly how many times each stage of the search may try a piece on a band.
 pub const full_effort = 20_000_000
 
+// What doesn't depend on the bands.
+type Search { ties: Ties, beam: Beam, effort: Int }
+
 pub fn choose(design: Design, seams: [Seam], effort: Int) -> Choice {
-  beam = layout.search(design, seams, layout.beam_width(seams))
-  choose_from(design, beam, effort)
+  ties = Ties.new(design, seams)
+
+  // If there's just one way, the candidates only divide up the first strip's starts.
+  width = if ties.are_one_way() { Int.max_value() } else { layout.beam_width(seams) }
+  Search { ties, beam: layout.search(design, seams, width), effort }.choose(design)
 }
 
-fn choose_from(design: Design, beam: Beam, effort: Int) -> Choice {
+fn Search.choose(self, design: Design) -> Choice {
   supplies = supplies_of(design)
-  layouts = layouts_to_try(design, supplies, beam.candidates, layout_limit(design, effort))
-  var found = layouts.map(starts => allot(design, supplies, starts, filling.fill))
-  if not design.on_hand.is_empty() {
-    found.push(with_none_on_hand(design, supplies, beam, effort))
+  is_promised = @is_promised(design)
+  limit = if is_promised { Int.max_value() } else { layout_limit(design, @effort) }
+  layouts = layouts_to_try(design, supplies, @beam.candidates, limit)
+  has_all = @beam.is_exhaustive and layouts.size <= limit
+  if is_promised or (has_all and @can_pack(design, supplies, layouts)) {
+    packed = layouts.map(starts => allot(design, supplies, starts, packing.best))
+    return Choice { allotment: cheapest(packed), is_best: true }
   }
 
+  var found = layouts.map(starts => allot(design, supplies, starts, filling.fill))
+  if not design.on_hand.is_empty() { found.push(@with_none_on_hand(design, supplies)) }
   Choice { allotment: cheapest(found), is_best: false }
+}
+
+// Whether README.md promises the best plan, in which case the effort has no limit.
+fn Search.is_promised(self, design: Design) -> Bool {
+  if not @ties.are_one_way() or design.on_hand.size > 5 or flaw_count(design) > 10 { return false }
+  design.strips.size <= 6
+    or (design.strips.size <= 24
+      and @beam.candidates.all(each => has_two_places(design, each.starts)))
+}
+
+// Whether each pattern's pieces begin at no more than two places in its repeat.
+fn has_two_places(design: Design, starts: [Int]) -> Bool {
+  design.strips.all(pattern => {
+    layout.pieces_of(design, starts, pattern).group_by(piece => piece.start).size <= 2
+  })
+}
+
+// A step of packing is much quicker than trying a piece on a band.
+fn Search.can_pack(self, design: Design, supplies: [Supply], layouts: [List<Int>]) -> Bool {
+  var work = 0.0
+  for starts in layouts {
+    for pattern, supply in supplies {
+      work += packing.work(supply, layout.pieces_of(design, starts, pattern))
+    }
+  }
+
+  work <= 20.0 * F64(@effort)
 }
 
 fn cheapest(allotments: [Allotment]) -> Allotment {
@@ -37,8 +77,8 @@ fn cheapest(allotments: [Allotment]) -> Allotment {
 }
 
 // The plan that she'd get without her `have` lines, which the search has to match at least.
-fn with_none_on_hand(design: Design, supplies: [Supply], beam: Beam, effort: Int) -> Allotment {
-  var allotment = choose_from(Design { ..design, on_hand: [] }, beam, effort).allotment
+fn Search.with_none_on_hand(self, design: Design, supplies: [Supply]) -> Allotment {
+  var allotment = @choose(Design { ..design, on_hand: [] }).allotment
   for edit pick in allotment.sharing.picks {
     pick.band += supplies[design.strips[pick.strip]].on_hand.size
   }

@@ -34,3 +34,32 @@ test "the cloth's top moves to where a piece just fits between two flaws" {
   made = planned(design, 3_000)
   expect made.marks == [7_550_000] and cost_of(made) == (0, 0, 17_150_000)
 }
+
+fn least_cost(design: Design) -> (Int, Int, Int)? {
+  model.all_layouts(design).map(starts => model.least_cost(design, starts)).min()
+}
+
+test "a plan is the best whenever it's said to be" (seed: u64) {
+  var rng = random.new(seed)
+  for effort in [0, 300, 3_000] {
+    design = model.with_bands(model.small_design(edit rng), edit rng)
+    :solved(seams) = solver.solve(design) else continue
+    made = planned(design, effort)
+    if made.is_least { expect least_cost(design) == cost_of(made) }
+    if Ties.new(design, seams).are_one_way() { expect made.is_least }
+  }
+}
+
+// Five bands with ten flaws, for strips that each lie `offset` below the last.
+fn stairs(strips: Int, offset: Int) -> Design {
+  reader.read_design(
+    "length 300\nhem 2\nwarp 1500\npattern p\nblock a 8\nblock b 32\nstrips {"p ".repeat(strips)}\n"
+      + "align p a with p a offset {offset}\n"
+      + "have p 1100 from 3\nflaw 320 to 331\nflaw 700 to 704\n".repeat(5)
+  )
+}
+
+test "the best plan needs no allowance of effort at the very edge of what's promised" {
+  expect planned(stairs(6, 9), 0).is_least and planned(stairs(24, 20), 0).is_least
+  expect not planned(stairs(7, 9), 0).is_least and planned(stairs(7, 9), full_effort).is_least
+}

@@ -280,6 +280,20 @@ pub fn least_cost_of(
   costs.min() else panic("a new band has room for any piece")
 }
 
+pub fn least_cost(design: Design, layout: [Int]) -> (Int, Int, Int) {
+  var cost = (0, 0, 0)
+  for pattern in 0..design.patterns.size {
+    var starts = List<Int>()
+    for strip, start in layout {
+      if design.strips[strip] == pattern { starts.push(start) }
+    }
+
+    cost = added(cost, least_cost_of(design, pattern, starts))
+  }
+
+  cost
+}
+
 fn added(a: (Int, Int, Int), b: (Int, Int, Int)) -> (Int, Int, Int) {
   (a.0 + b.0, a.1 + b.1, a.2 + b.2)
 }
