@@ -3,11 +3,13 @@
 // If every cut of a plan can move a little earlier, that gives a better plan. So in the best one,
 // either the alignments allow no earlier starts, or a piece begins just where its band does or a
 // flaw ends. That leaves few layouts to try, and in each of them the patterns are independent.
+import random
 import ./cutting { Piece }
 import ./design { Design }
 import ./filling
 import ./layout { Beam, Candidate }
 import ./packing
+import ./refining { Refiner }
 import ./solver { Seam }
 import ./supply { Allotment, Sharing, Supply, supplies_of }
 import ./ties { Ties }
@@ -40,7 +42,8 @@ fn Search.choose(self, design: Design) -> Choice {
     return Choice { allotment: cheapest(packed), is_best: true }
   }
 
-  var found = layouts.map(starts => allot(design, supplies, starts, filling.fill))
+  filled = layouts.map(starts => allot(design, supplies, starts, filling.fill))
+  var found: List<Allotment> = [@refined(design, supplies, filled)]
   if not design.on_hand.is_empty() { found.push(@with_none_on_hand(design, supplies)) }
   Choice { allotment: cheapest(found), is_best: false }
 }
@@ -69,7 +72,33 @@ fn Search.can_pack(self, design: Design, supplies: [Supply], layouts: [List<Int>
     }
   }
 
-  work <= 20.0 * F64(@effort)
+  work <= 60.0 * F64(@effort)
+}
+
+// Refines many of the cheapest briefly, and then fewer and fewer for longer.
+fn Search.refined(
+  self,
+  design: Design,
+  supplies: [Supply],
+  take found: List<Allotment>,
+) -> Allotment {
+  refiner = Refiner { design, ties: @ties, supplies }
+  steps = @steps_per_round(design)
+  var rng = random.new(0)
+  for count in [32, 8, 2] {
+    found.sort_by(each => each.sharing.cost)
+    kept = found.first_items(count)
+    found = kept.map(each => refiner.refine(each, steps / kept.size, edit rng))
+  }
+
+  cheapest(found)
+}
+
+// As many as the effort allows, unless the cloth is too small to need them.
+fn Search.steps_per_round(self, design: Design) -> Int {
+  (strips, bands) = (design.strips.size, design.patterns.size + design.on_hand.size)
+  step_size = 20 + strips + bands + flaw_count(design) + @ties.link_count() / 4
+  min(2 * @effort / step_size, (100 * (strips + bands)).saturating_mul(strips * strips))
 }
 
 fn cheapest(allotments: [Allotment]) -> Allotment {

@@ -63,3 +63,25 @@ test "the best plan needs no allowance of effort at the very edge of what's prom
   expect planned(stairs(6, 9), 0).is_least and planned(stairs(24, 20), 0).is_least
   expect not planned(stairs(7, 9), 0).is_least and planned(stairs(7, 9), full_effort).is_least
 }
+
+test "the cost that the search goes by is that of the marks" (seed: u64) {
+  var rng = random.new(seed)
+  design = model.with_bands(model.workable_design(edit rng).0, edit rng)
+  :solved(seams) = solver.solve(design) else panic("the design is workable")
+  cost = choose(design, seams, 3_000).allotment.sharing.cost
+  expect (cost.new_bands, cost.woven, cost.used) == cost_of(planned(design, 3_000))
+}
+
+test "refining finds the best plan for small cloths with strips that needn't line up" {
+  var rng = random.new(each(0..300))
+  design = model.with_bands(model.small_design(edit rng), edit rng)
+  made = plan.make(design) else return
+  if not made.is_least { expect least_cost(design) == cost_of(made) }
+}
+
+test "24 strips that needn't line up waste only what the flaws force them to" {
+  design = Design { ..stairs(24, 0), alignments: [] }
+
+  // Each band on hand gives three pieces, the last from 704 on.
+  expect cost_of(planned(design, 200_000)) == (3, 9 * 30_400_000, 5 * 100_800_000)
+}

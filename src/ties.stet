@@ -1,15 +1,24 @@
 // The solver's links, narrowed so that each can be carried on to the left edge of the cloth too.
+import random
 import ./design { Design }
 import ./solver { Seam }
 import ./spans { Span }
 
-// `allowed` has, for each strip, every start that it has in some layout of the whole cloth.
-pub type Ties { seams: List<Seam>, allowed: List<List<Span>> }
+// `allowed` has, for each strip, every start that it has in some layout of the whole cloth. Strips
+// that are tied together have the same number in `groups`.
+pub type Ties {
+  seams: List<Seam>,
+  allowed: List<List<Span>>,
+  groups: List<Size>,
+  repeats: List<Int>,
+}
 
 pub fn Ties.new(design: Design, take seams: List<Seam>) -> Ties {
   var allowed =
     List.filled_by(design.strips.size, strip => List.filled(1, solver.every_start(design, strip)))
+  var groups: List<Size> = [0]
   for left, edit seam in seams {
+    groups.push(if seam is :free { left + 1 } else { groups[left] })
     if edit seam is :tied(links) {
       for edit link in links { link.starts = spans.intersection(link.starts, allowed[left]) }
       allowed[left] = solver.linked_starts(links)
@@ -18,7 +27,14 @@ pub fn Ties.new(design: Design, take seams: List<Seam>) -> Ties {
     }
   }
 
-  Ties { seams, allowed }
+  repeats = design.strips.map(pattern => design.patterns[pattern].repeat())
+  Ties { seams, allowed, groups, repeats }
+}
+
+pub fn Ties.group_of(self, strip: Size) -> Size { @groups[strip] }
+
+pub fn Ties.link_count(self) -> Int {
+  @seams.sum(seam => if seam is :tied(links) { links.size } else { 0 })
 }
 
 // Whether each strip's start leaves each of its neighbors just one.
@@ -33,3 +49,50 @@ pub fn Ties.are_one_way(self) -> Bool {
 }
 
 fn width(starts: [Span]) -> Int { starts.sum(span => span.to - span.from) }
+
+// Gives a strip the first start from `wanted` on that it may have.
+pub fn Ties.slide(self, edit starts: [Int], strip: Size, wanted: Int) {
+  from = wanted % @repeats[strip]
+  start = match @allowed[strip].first_where(span => from < span.to) {
+    some(span) => max(from, span.from)
+    none => @allowed[strip][0].from
+  }
+
+  @pin(edit starts, strip, start)
+}
+
+// Gives a strip any start that suits one of its neighbors.
+pub fn Ties.realign(self, edit starts: [Int], strip: Size, edit rng: random.Rng) {
+  neighbor = if rng.chance(0.5) { strip - 1 } else { strip + 1 }
+  if rng.choice(@beside(starts, neighbor, strip)) is some(start) { @pin(edit starts, strip, start) }
+}
+
+// Gives a strip an allowed start. Those that have to follow it move by as much, if they can.
+fn Ties.pin(self, edit starts: [Int], strip: Size, start: Int) {
+  distance = start - starts[strip]
+  starts[strip] = start
+  for step in [-1, 1] {
+    var next = strip + step
+    loop {
+      choices = @beside(starts, next - step, next)
+      moved = choices.min_by(each => (each - starts[next] - distance).floor_mod(@repeats[next]))
+        else break
+      if choices.has(starts[next]) { break }
+      starts[next] = moved
+      next += step
+    }
+  }
+}
+
+// The starts that a strip may have beside this neighbor. It's empty if no alignment ties the two.
+fn Ties.beside(self, starts: [Int], neighbor: Int, strip: Int) -> List<Int> {
+  some(:tied(links)) = @seams.get(min(neighbor, strip)) else return []
+  var found = List<Int>()
+  for link in links {
+    start = starts[neighbor] + (strip - neighbor) * link.shift
+    left = if neighbor < strip { starts[neighbor] } else { start }
+    if link.starts.any(span => span.from <= left < span.to) { found.push(start) }
+  }
+
+  found
+}

@@ -10,3 +10,24 @@ test "a cloth is tied in one way just if no two of its layouts agree on a strip"
     Set.of(layouts.map(starts => starts[strip])).size == layouts.size
   }
 }
+
+test "strips that are slid or realigned still line up" (seed: u64) {
+  var rng = random.new(seed)
+  (design, given) = model.workable_design(edit rng)
+  :solved(seams) = solver.solve(design) else panic("the design is workable")
+  ties = Ties.new(design, seams)
+  var starts = copy given
+  for _ in 0..8 {
+    strip = rng.below(starts.size)
+    match rng.below(3) {
+      0 => ties.realign(edit starts, strip, edit rng)
+      1 => ties.slide(edit starts, strip, rng.below(500))
+      else => {
+        ties.slide(edit starts, strip, given[strip])
+        expect starts[strip] == given[strip]
+      }
+    }
+
+    expect design.alignments.all(alignment => model.lines_up(design, alignment, starts))
+  }
+}
