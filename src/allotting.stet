@@ -27,7 +27,8 @@ pub fn choose(design: Design, seams: [Seam], effort: Int) -> Choice {
   ties = Ties.new(design, seams)
 
   // If there's just one way, the candidates only divide up the first strip's starts.
-  width = if ties.are_one_way() { Int.max_value() } else { layout.beam_width(seams) }
+  may_be_promised = ties.are_one_way() and design.strips.size <= 24
+  width = if may_be_promised { Int.max_value() } else { layout.beam_width(seams) }
   Search { ties, beam: layout.search(design, seams, width), effort }.choose(design)
 }
 
