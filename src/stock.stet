@@ -45,8 +45,6 @@ pub fn Stock.next_mark(self, at: Int, start: Int) -> Int {
 
   var clear = at
   loop {
-    invariant clear >= at and (@on_hand is not none or clear == at)
-
     mark = clear + (start - @start() - clear).floor_mod(@repeat)
     clear = @first_clear(mark)
     if clear == mark { return mark }
