@@ -1,7 +1,7 @@
 # Notes
 
 ## Open questions
-- Is a strip fixed against its neighbor "in just one way" if its repeat is twice the neighbor's, so that it could begin at either of two places? It's taken to be two ways, and so outside the bounds for the best plan. Such a cloth still gets the best plan unless the ways run into thousands.
+- Is a strip fixed against its neighbor "in just one way" if its repeat is twice the neighbor's, so that it could begin at either of two places? It's taken to be two ways, and so outside the bounds for the best plan. Every way is still tried if that's affordable, as it usually is for checks.
 
 ## What must always hold
 1. Every alignment that I asked for holds from the top of the cloth to the bottom, at the printed marks, whichever bands the pieces come from, and never by leaving either of its blocks off the cloth.

@@ -24,7 +24,7 @@ That file says:
 
     align gold babadua middle with green adwen middle
 
-You weave each pattern as one long band, and get marks for each, and then the preview:
+Unless you give your warp or bands that you already have, you weave each pattern as one long band. You get marks for each, and then the preview:
 
     Pattern green: weave 289 cm. It repeats every 30 cm.
       From   To  Length  Use      Begins
@@ -71,6 +71,10 @@ It exits with 0 for a plan, 1 for a conflict, 2 for a design that can't be read 
 | `align 1 A with 2 B offset 5` | B is 5 further down the cloth, or further up if the offset is negative. |
 | `align gold A with green B` | The same wherever a gold strip is beside a green one, on either side. |
 | `align gold A with gold B` | The same for each gold strip with a gold one on its right, as for checks or stairs. |
+| `warp 1500` | No new band is longer than this. There's no limit if you leave this out. |
+| `have gold 600` | A band of gold that you already have, 600 long. You may have several, of any pattern. |
+| `have gold 600 from 12` | The same for a band that begins 12 into gold's repeat. That has to be at least 0, and less than the repeat. |
+| `flaw 200 to 210` | A bad stretch within the band of the nearest `have` above, measured from that band's beginning. Flaws may overlap. |
 
 Names are single words, and capitals don't matter. Numbers go up to 1000000, with up to four decimal places, and nothing is rounded. `#` begins a comment. NOTES.md has the finer rules.
 
@@ -78,7 +82,37 @@ The preview stops after 10,000 rows of blocks, or fewer on a cloth of over 100 s
 
 A design is refused if the repeat on the side that an `align` line names first is more than 100,000 times the repeat on its other side. That goes by the lengths as typed, whatever their ranges.
 
+## Your warp and your bands
+
+With a `warp` or a `have` line, each band gets its own table, numbered within its pattern: first those on hand, as you typed them, and then new ones, longest first.
+
+    { cat examples/stole.kente; printf 'warp 289\nhave gold 460\nflaw 170 to 185\n'; } | tmp/main -
+
+    Pattern gold, band 1: 460 cm on hand (line 18). It repeats every 30 cm.
+      From   To  Length  Use      Begins
+         0    5       5  waste
+         5  129     124  strip 1  5 cm into babadua (repeat 1, block 1)
+       129  185      56  waste
+       185  309     124  strip 3  5 cm into babadua (repeat 7, block 1)
+       309  335      26  waste
+       335  459     124  strip 5  5 cm into babadua (repeat 12, block 1)
+       459  460       1  left
+      pieces 360 + hems 12 + waste 87 + left 1 = 460 cm on hand
+
+Marks are measured from their band's beginning, and the repeat in which it begins is repeat 1. A piece, with its hems, may touch a flaw but never overlaps it. What follows the last cut is `left`, and whatever is skipped before it is waste, flawed or not.
+
+A new band begins with its pattern's first block and ends at its last cut. The warp has to be at least as long as a piece with its hems, plus the longest repeat on any strip.
+
+The best plan has the fewest new bands in all, then the least weaving, and then uses the least on hand, counting each band up to its last cut. You always get it, and are told "This is the best way to cut", for a design with:
+- alignments that fix each strip against its neighbor in just one way, so that where either begins in its repeat settles where the other does;
+- up to five `have` lines and ten flaws;
+- up to six strips, or up to 24 whose pieces begin at no more than two places in each pattern's repeat, as in checks.
+
+Many other designs get it too. For the rest you're told "This is the best way found. Not every way was tried." That takes a few seconds for an ordinary cloth of 24 strips, and the plan is never worse than it would be without your `have` lines.
+
 ## When a change is offered
+
+A pattern with a `have` line can't change, so its blocks count as not adjustable. Lengths that would make your warp too short don't settle a conflict. "You would then weave" counts only new bands.
 
 If a change in steps of 0.5 settles your conflict, you're offered one, at least for every design with:
 - two patterns of up to eight blocks each, on up to 24 alternating strips, and one `align` line that names both patterns;
@@ -94,25 +128,29 @@ Neither promise depends on how fast your machine is. The search usually takes a 
 The proofs cover each run that ends with an answer. It isn't proved that every run does. They begin with the design as it was read.
 
 **Proved:**
-- Pieces, hems and waste add up to exactly the length woven, for each pattern and in all. Every piece has its full length, and none overlaps another. The printed lines that give these sums are only tested.
-- The From, To and Length in a pattern's table are exactly those of its cuts, and each cut has one row, which names its strip. The rows run from 0 to the length that you're told to weave, with no gap or overlap.
+- Pieces, hems, waste and what's left add up to exactly the length on hand and the length woven, for each band and in all. Every piece has its full length, and none overlaps another. The printed lines that give these sums are only tested.
+- The From, To and Length in a band's table are exactly those of its cuts, and each cut has one row, which names its strip. The rows run from 0 to the length that you're told to weave, or to the end of a band on hand, with no gap or overlap.
 - Counting repeats and blocks as the Begins column says brings you to that row's mark.
-- The page has the table of every pattern that's cut, and is printed whole unless the exit code says otherwise. Setting a table's cells in columns, under their headings, is only tested.
+- The page has the table of every band, and is printed whole unless the exit code says otherwise. Setting a table's cells in columns, under their headings, is only tested, and so are the order and numbering of the bands, and the line above a band on hand.
 - The preview is drawn from rows that have the blocks that really lie there, from the top of the cloth to its bottom or the limit on rows. Turning those into letters, levels and a legend is only tested.
-- Applying an offered change keeps your blocks in their order, and alters only adjustable ones, within their ranges.
-- No design is accepted, and no change is offered, with a repeat that's over the limit of 100,000 times. That a design within the limit is accepted, and what a refusal says, are only tested.
+- Applying an offered change keeps your blocks in their order, and alters only adjustable ones, within their ranges. The search for a change is only given a design in which no pattern on hand is adjustable.
+- No design is accepted, and no change is offered, with a repeat that's over the limit of 100,000 times, or a warp that's too short. That a design within those limits is accepted, and what a refusal says, are only tested.
 
 **Checked on every run**, so that the program stops and prints no answer if one is wrong:
 - Every alignment holds along the whole cloth, at the cutting marks, and at least once both of the blocks that meet are in view: half of each is on the cloth, or it fills half of the cloth. It's proved that no plan skips this check, and that the check accepts exactly that.
 - Each strip has exactly one piece, from its own pattern, and at the mark where its alignments were checked. It's proved that no plan skips this check either.
-- An offered change names only adjustable blocks, within their ranges, and gives a plan that passes both checks above. It's proved that no offer skips making that plan.
+- The plan has each of your bands once, as you described it. No piece overlaps a flaw or runs off its band, and no new band is longer than your warp. It's proved that no plan skips these checks.
+- An offered change names only adjustable blocks, within their ranges, and gives a plan that passes the checks above. It's proved that no offer skips making that plan.
 
 **Only tested**, against a slow model that tries everything on small designs:
 - A conflict is reported only if there's no way to cut, and names no alignment needlessly. Designs of up to 12 strips that are known to be workable are tried too.
 - No other order of the same pieces wastes less, and "No other way to cut needs less weaving" is true when it's printed.
+- "This is the best way to cut" is true when it's printed, and is printed within the bounds above. The second is also tried at those bounds.
 - A change is found if there is one, unless the output says that the search gave up, and each part of it is needed. The test that tries every length that can be typed has just one adjustable block. The two promises under "When a change is offered" are also tried on full-size designs that are known to have a change.
 
 **Only tested**, by typing generated designs and reading back what's printed:
 - The design is read as it was typed.
 - Cutting by the page gives the cloth that was asked for, its sums are right, and the preview shows that cloth. How tall the preview draws a block is tried on one design.
 - A conflict's lines say what was asked for, and making the change as it's printed settles it.
+
+**Only tested**, by planning generated designs both ways: a plan is never worse than without its `have` lines.

@@ -21,6 +21,9 @@ import ./reader
 //   strips gold gold gold
 //   align 1 babadua with 2 plain
 //   align 2 babadua middle with 3 plain end offset 5
+//   warp 1500
+//   have gold 600 from 12
+//     flaw 200 to 210
 data Options { design: cli.FileOrDash }
 
 Options is cli.Cli { design as "DESIGN" }
