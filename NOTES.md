@@ -1,7 +1,7 @@
 # Notes
 
 ## Open questions
-- Is a strip fixed against its neighbor "in just one way" if its repeat is twice the neighbor's, so that it could begin at either of two places? It's taken to be two ways, and so outside the bounds for the best plan. Every way is still tried if that's affordable, as it usually is for checks.
+None.
 
 ## What must always hold
 1. Every alignment that I asked for holds from the top of the cloth to the bottom, at the printed marks, whichever bands the pieces come from, and never by leaving either of its blocks off the cloth.
@@ -9,19 +9,24 @@
 3. Each strip of my cloth gets one piece, of the full length and the right pattern, and no two pieces overlap.
 4. My motifs are never reordered.
 5. A block's length changes only if I marked it adjustable and have no band of its pattern, and only within the range that I gave.
-6. I'm told of a conflict only if there really is no way to cut, and when I type in a change that I'm offered, I get cutting marks, and never a refusal or another conflict.
+6. I'm told of a conflict only if there really is no way to cut that begins as I asked, and when I type in a change that I'm offered, I get cutting marks, and never a refusal or another conflict.
 7. The page that I cut by is true: its marks, its Begins column and its preview are those of the plan.
-8. Within the bounds that README.md gives, if a change settles my conflict, I'm offered one.
+8. Within the bounds that README.md gives, if a change settles my conflict, I'm offered one, with or without a `top` line.
 9. No piece overlaps a flaw or runs off its band, and no new band is longer than my warp.
 10. "This is the best way to cut" is true when it's printed, and it's always printed for a design with a `warp` or `have` line that's within README.md's bounds.
 11. My plan is never worse than it would be without my `have` lines.
+12. Whenever I'm given cutting marks, the cloth that I sew from them begins exactly as my `top` line says.
+13. When I'm told that no way to cut is better, none that begins as I asked is.
 
 ## Other rules
 - An alignment goes one way. "A with B" means that every A meets a B, and there may be other Bs between them. To have both ways, she writes both.
 - An alignment covers every A that shows on the finished cloth, even in part, but none that's wholly inside a hem. Near an end, the B that it meets may lie beyond the cut.
 - An alignment can't be met by leaving a block off the cloth: at least one A, and the B that it meets, have to be *in view*. A block is in view if half of it is on the cloth, or it fills half of the cloth. So a lone meeting may be cut in half at the cloth's edge, and an offset that's too long for the cloth is a conflict.
 - A new band begins with the first block that she entered, and stops at its last cut. What comes before the first cut is waste. Loom waste and shrinkage aren't counted.
-- The top of the cloth falls wherever gives the best plan, which may be partway through a block.
+- Without a `top` line, the top of the cloth falls wherever gives the best plan, which may be partway through a block.
+- The block that a `top` line names needn't be in view. With `end`, all of it lies above the finished cloth.
+- If the alignments can hold, but not on a cloth that begins as she asked, that's a conflict and not a refusal. The `top` line is named only in conflicts that it has a part in, which come after those among the alignments alone.
+- A strip that could begin at either of two places against its neighbor, as when its repeat is twice as long, counts as two ways. That's outside the bounds for the best plan, but every way is still tried if that's affordable.
 - Pieces are never turned upside down, since that would reverse the motifs.
 - If the starting points can be chosen in very many ways, or some neighbors have no alignment, not all choices are tried. The output then says that the weaving is the least found, or the way the best found.
 - The search for a plan is limited by a count of its work, and not by a clock, so a design gets the same plan on every machine.
