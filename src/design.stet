@@ -24,6 +24,9 @@ pub data Place { strip: Size, block: Text, point: Point = :start }
 pub data Alignment { leader: Place, partner: Place, offset: Offset = 0, line: Int = 0 }
   where leader.strip == partner.strip + 1 or partner.strip == leader.strip + 1
 
+// Some block of this place has its point exactly at the top edge of the finished cloth.
+pub data Top { place: Place, line: Int = 0 }
+
 // A band that's already woven. It begins `start` into its pattern's repeat, and its flaws are
 // measured from its own beginning.
 pub data OnHand {
@@ -43,6 +46,7 @@ pub data Design {
   alignments: List<Alignment>,
   warp: Length? = none,  // the longest that a new band may be
   on_hand: List<OnHand> = [],
+  top: Top? = none,
 }
 
 // By how many of these steps the block may be shortened, and by how many lengthened.

@@ -1,7 +1,7 @@
 // A slow, obvious model of the cloth, for tests. It lays out blocks one by one and tries every
 // start, and calls none of the program's functions. Its designs are only a few ticks long.
 import random
-import ./design { Alignment, Block, Design, Leeway, OnHand, Pattern, Place, Point }
+import ./design { Alignment, Block, Design, Leeway, OnHand, Pattern, Place, Point, Top }
 import ./spans { Span }
 
 // Lengths are even, as the reader's are.
@@ -75,10 +75,22 @@ pub fn workable_design(edit rng: random.Rng) -> (Design, List<Int>) {
   (design, starts)
 }
 
+// Adds a `top` line, which the alignments may not allow.
+pub fn with_top(take design: Design, edit rng: random.Rng) -> Design {
+  strip = rng.below(design.strips.size)
+  place = some_place(edit rng, design.patterns[design.strips[strip]], strip)
+  design.top = Top { place, line: line_after_alignments(design) }
+  design
+}
+
+fn line_after_alignments(design: Design) -> Int {
+  design.patterns.sum(pattern => 1 + pattern.blocks.size) + design.alignments.size + 1
+}
+
 // Adds a warp, or up to five bands on hand with up to ten flaws in all, or both.
 pub fn with_bands(take design: Design, edit rng: random.Rng) -> Design {
   piece = design.hem + design.length + design.hem
-  var line = design.patterns.sum(pattern => 1 + pattern.blocks.size) + design.alignments.size + 1
+  var line = if design.top is some(top) { top.line + 1 } else { line_after_alignments(design) }
   count = rng.below(6)
   for _ in 0..count {
     pattern = rng.below(design.patterns.size)

@@ -1,6 +1,6 @@
 // Reads a design file. README.md describes its statements.
 import unicode
-import ./design { Alignment, Block, Design, Leeway, OnHand, Pattern, Place, Point, max_ratio }
+import ./design { Alignment, Block, Design, Leeway, OnHand, Pattern, Place, Point, Top, max_ratio }
 import ./lengths { Allowance, Length, Offset }
 import ./spans { Span }
 
@@ -11,7 +11,7 @@ pub fn Mistake.describe(self) -> Text {
   if @line is some(line) { "line {line}: {@message}" } else { @message }
 }
 
-// One side of an `align` statement. `strips` is a strip's number or a pattern's name.
+// What `top` or one side of `align` names. `strips` is a strip's number or a pattern's name.
 type Side { strips: Text, block: Text, point: Point }
 type Request { leader: Side, partner: Side, offset: Offset, line: Int }
 
@@ -28,12 +28,14 @@ type Draft {
   requests: List<Request> = [],
   warp: DraftWarp? = none,
   on_hand: List<DraftBand> = [],
+  top: DraftTop? = none,
   spellings: Map<Text, Text> = Map(),  // of the blocks' names, by `unicode.name_key`
 }
 
 type DraftPattern { name: Text, blocks: List<Block>, line: Int }
 type DraftWarp { length: Offset, line: Int }
 type DraftBand { pattern: Text, length: Length, start: Offset, flaws: List<Span>, line: Int }
+type DraftTop { side: Side, line: Int }
 type Mention { name: Text, line: Int }
 
 pub fn read_design(text: Str) -> Design {
@@ -161,6 +163,14 @@ fn Statement.band(edit self) -> DraftBand {
   DraftBand { pattern, length, start, flaws: [], line: @line }
 }
 
+fn Statement.top(edit self) -> DraftTop {
+  if not (@words.first() is some(word) and word.to_int() is not none) {
+    fail @mistake("expected a strip's number, as in 'top 1 babadua'")
+  }
+
+  DraftTop { side: @side(), line: @line }
+}
+
 fn Draft.add(edit self, edit statement: Statement) {
   keyword = statement.word("a statement").lower_ascii()
   given_twice = statement.mistake("'{keyword}' is given twice")
@@ -190,8 +200,13 @@ fn Draft.add(edit self, edit statement: Statement) {
     }
     "have" => @on_hand.push(statement.band())
     "flaw" => @add_flaw(edit statement)
+    "top" => {
+      if @top is not none { fail given_twice }
+      @top = statement.top()
+    }
     else => fail statement.mistake(
-      "expected unit, length, hem, pattern, block, strips, align, warp, have or flaw, not '{keyword}'"
+      "expected unit, length, hem, pattern, block, strips, align, top, warp, have or flaw,"
+        + " not '{keyword}'"
     )
   }
 }
@@ -268,7 +283,13 @@ fn Draft.finish(self) -> Design {
   }
 
   for request in @requests { design.alignments.append(request.alignments(design)) }
+  if @top is some(top) { design.top = top.finish(design) }
   design
+}
+
+fn DraftTop.finish(self, design: Design) -> Top {
+  [strip] = @side.named_strips(design, @line) else panic("a number names one strip")
+  Top { place: @side.place(design, strip, @line), line: @line }
 }
 
 fn DraftBand.finish(self, patterns: [Pattern]) -> OnHand {

@@ -56,6 +56,9 @@ test "a design reads back exactly as it was typed" (seed: u64) {
     // At the largest scale, a band could be longer than any number that can be typed.
     stocked = weaver.scaled(model.with_bands(drawn, edit rng), 6_250)
     expect read_design(weaver.design_file(stocked)) == stocked
+
+    topped = weaver.scaled(model.with_bands(model.with_top(drawn, edit rng), edit rng), 6_250)
+    expect read_design(weaver.design_file(topped)) == topped
   }
 }
 
@@ -158,3 +161,27 @@ test "the warp needs room for a piece and the longest repeat that's on a strip" 
   expect refusal("warp {each("86.2499", "80", "0", "-1")}\n{sample}\n{unused}")
     == "1: the warp has to be at least 86.25 in, which is a piece with its hems plus the longest repeat"
 }
+
+test "reads the top, wherever its line comes" {
+  expect read_design("{sample}\ntop 4 babadua").top
+    == Top { place: Place { strip: 3, block: "Babadua" }, line: 12 }
+  expect read_design("TOP 2 Adwen Middle\n{sample}").top
+    == Top { place: Place { strip: 1, block: "adwen", point: :middle }, line: 1 }
+}
+
+test "a mistake in the top is reported with its line" {
+  (statement, message) = each(
+    ("top", "expected a strip's number, as in 'top 1 babadua'"),
+    ("top green adwen", "expected a strip's number, as in 'top 1 babadua'"),
+    ("top 1.5 babadua", "expected a strip's number, as in 'top 1 babadua'"),
+    ("top 1", "expected a block's name"),
+    ("top 0 babadua", "there's no strip 0"),
+    ("top -1 babadua", "there's no strip -1"),
+    ("top 5 babadua", "there's no strip 5"),
+    ("top 1 adwen", "pattern 'gold' has no block 'adwen'"),
+    ("top 1 babadua offset 2", "didn't expect 'offset'"),
+  )
+  expect refusal("{sample}\n{statement}") == "12: {message}"
+}
+
+expect refusal("top 1 babadua\n{sample}\ntop 1 babadua") == "13: 'top' is given twice"

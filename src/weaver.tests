@@ -40,7 +40,7 @@ pub fn scaled(take design: Design, scale: Int) -> Design {
   design
 }
 
-// The model numbers the lines of the blocks first, then the alignments and then the bands on hand.
+// The model numbers the lines of the blocks first, then the alignments, the top and the bands.
 pub fn design_file(design: Design) -> Text {
   var file = ""
   for pattern in design.patterns {
@@ -59,6 +59,7 @@ pub fn design_file(design: Design) -> Text {
     file.add("align {side(each.leader)} with {side(each.partner)} offset {typed(each.offset)}\n")
   }
 
+  if design.top is some(top) { file.add("top {side(top.place)}\n") }
   for band in design.on_hand {
     name = design.patterns[band.pattern].name
     file.add("have {name} {typed(band.length)} from {typed(band.start)}\n")
