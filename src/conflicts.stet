@@ -1,17 +1,24 @@
 // Finds which alignments conflict, and says why.
-import ./design { Alignment, Design, Place }
+import ./design { Alignment, Design, Place, Top }
 import ./solver { can_hold }
 
 // These can't all hold, but without any one of them the others can.
-pub data Conflict { alignments: List<Alignment> }
+pub data Conflict { alignments: List<Alignment>, top: Top? }
 
-// Returns conflicts that share no alignment, from left to right. The alignments that are in none of
-// them can all hold.
+// Returns conflicts that share no alignment, with any that the `top` line has a part in last. The
+// alignments that are in none of them can all hold, on a cloth that begins as that line says.
 pub fn find(design: Design) -> List<Conflict> {
+  (found, possible) = sift(Design { ..design, top: none })
+  if design.top is none { return found }
+  found + sift(Design { ..design, alignments: possible }).0
+}
+
+// Returns conflicts from left to right, which all blame any `top` line, and the other alignments.
+fn sift(design: Design) -> (List<Conflict>, List<Alignment>) {
   var found = List<Conflict>(), possible = List<Alignment>()
   for alignment in design.alignments.sorted_by(each => each.seam()) {
     if not can_hold(design, [alignment]) {
-      found.push(Conflict { alignments: [alignment] })
+      found.push(Conflict { alignments: [alignment], top: design.top })
       continue
     }
 
@@ -19,7 +26,7 @@ pub fn find(design: Design) -> List<Conflict> {
     if not can_hold(design, possible) { found.push(take_conflict(design, edit possible)) }
   }
 
-  found
+  (found, possible)
 }
 
 // Removes a conflict from alignments that can't all hold, by setting aside each that isn't to
@@ -35,23 +42,24 @@ fn take_conflict(design: Design, edit alignments: List<Alignment>) -> Conflict {
   }
 
   alignments = blameless
-  Conflict { alignments: blamed }
+  Conflict { alignments: blamed, top: design.top }
 }
 
 // A statement that names patterns fails in the same way at many seams, so it's described just once.
 pub fn describe(design: Design, conflicts: [Conflict]) -> Text {
   var text = ""
-  for _, alike in conflicts.group_by(conflict => conflict.alignments.map(each => each.line)) {
-    alignments = alike[0].alignments
+  for _, alike in conflicts.group_by(conflict => conflict.lines()) {
+    Conflict { alignments, top } = alike[0]
     text.add(
-      if alignments.size == 1 {
+      if alignments.size == 1 and top is none {
         "This alignment can't hold along the whole cloth:\n"
       } else {
         "These alignments can't hold together:\n"
       }
     )
     for alignment in alignments { text.add("  {describe_alignment(design, alignment)}\n") }
-    if alignments is [only] { text.add("  {cause(design, only)}\n") }
+    if top is some(asked) { text.add("  {describe_top(asked)}\n") }
+    if alignments is [only] and top is none { text.add("  {cause(design, only)}\n") }
     if alike.size > 1 {
       text.add("  The same goes for strips {alike[1..].map(each => each.strips()).join(", ")}.\n")
     }
@@ -61,6 +69,8 @@ pub fn describe(design: Design, conflicts: [Conflict]) -> Text {
 
   text
 }
+
+fn Conflict.lines(self) -> (List<Int>, Int?) { (@alignments.map(each => each.line), @top?.line) }
 
 fn Conflict.strips(self) -> Text {
   "{@alignments[0].seam() + 1}-{@alignments[@alignments.size - 1].seam() + 2}"
@@ -76,6 +86,10 @@ fn describe_alignment(design: Design, alignment: Alignment) -> Text {
 
   "line {alignment.line}: {describe_place(alignment.leader, "every")} is {relation} "
     + describe_place(alignment.partner, "some")
+}
+
+fn describe_top(top: Top) -> Text {
+  "line {top.line}: {describe_place(top.place, "some")} is level with the top of the cloth"
 }
 
 fn describe_place(place: Place, which: Str) -> Text {

@@ -97,3 +97,46 @@ test "says when the offset is too long for the cloth" {
     reader.read_design("length 50\npattern p\nblock a 10\nstrips p p\nalign 1 a with 2 a offset 60")
   expect describe(design, find(design)).contains("The cloth is too short to show both blocks")
 }
+
+test "the top is blamed just where it has a part in the conflict" (seed: u64) {
+  var rng = random.new(seed)
+  design = model.with_top(model.small_design(edit rng), edit rng)
+  found = find(design)
+  for conflict in found {
+    Conflict { alignments, top } = conflict
+    expect not is_possible(design, alignments)
+    expect is_possible(Design { ..design, top: none }, alignments) == (top is not none)
+    for dropped in alignments {
+      expect is_possible(Design { ..design, top }, alignments.filter(each => each != dropped))
+    }
+  }
+
+  blamed = found.flat_map(conflict => conflict.alignments)
+  expect is_possible(design, design.alignments.filter(each => not blamed.has(each)))
+}
+
+test "names the top with the alignments that rule it out, after the other conflicts" {
+  // Gold drifts against green, which is hidden only if the cloth shows just one a.
+  design = reader.read_design("""
+    length 45
+    pattern gold
+      block a 10
+      block b 20
+    pattern green
+      block a 31
+    strips green gold green green
+    align gold a with green a
+    align 3 a with 4 a offset 60
+    top 2 a middle
+    """)
+  expect describe(design, find(design)).trim_end() == """
+    This alignment can't hold along the whole cloth:
+      line 9: the start of every a on strip 3 is 60 cm above the start of some a on strip 4
+      The cloth is too short to show both blocks that far apart.
+
+    These alignments can't hold together:
+      line 8: the start of every a on strip 2 is level with the start of some a on strip 1
+      line 10: the middle of some a on strip 2 is level with the top of the cloth
+      The same goes for strips 2-3.
+    """
+}

@@ -190,6 +190,12 @@ pub fn lines_up(design: Design, alignment: Alignment, marks: [Int]) -> Bool {
   is_seen
 }
 
+pub fn begins_as_asked(design: Design, marks: [Int]) -> Bool {
+  Top { place, .. } = design.top else return true
+  laid_blocks(design, place.strip, marks[place.strip])
+    .any(laid => laid.name == place.block and laid.level(place.point) == 0)
+}
+
 // Whether some leader and some partner could be laid as the alignment says, with both in view.
 pub fn has_room_for(design: Design, alignment: Alignment) -> Bool {
   Alignment { leader, partner, offset, .. } = alignment
@@ -207,7 +213,7 @@ pub fn has_room_for(design: Design, alignment: Alignment) -> Bool {
   false
 }
 
-// Every list of starts, one for each strip, at which all the alignments hold.
+// Every list of starts, one for each strip, at which all the alignments and any `top` line hold.
 pub fn all_layouts(design: Design) -> List<List<Int>> {
   var layouts: List<List<Int>> = [[]]
   for strip in 0..design.strips.size {
@@ -223,7 +229,7 @@ pub fn all_layouts(design: Design) -> List<List<Int>> {
     layouts = longer
   }
 
-  layouts
+  layouts.filter(starts => begins_as_asked(design, starts))
 }
 
 // The shortest band that gives pieces with these starts, found by trying every order.

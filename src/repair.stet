@@ -108,12 +108,12 @@ pub fn settles(design: Design, proposed: [Change]) -> Bool {
 // What keeps this design from getting its marks. It may be one that the reader would refuse.
 fn obstacle(design: Design) -> Impasse? {
   if design.alignments.first_where(each => design.exceeds_ratio(each)) is some(refused) {
-    return Impasse { seam: refused.seam(), unmet: design.alignments.size }
+    return Impasse { snag: :seam(refused.seam()), unmet: design.alignments.size }
   }
 
   // Shortening another block of that strip may make up for it, so either of its seams will do.
   if design.strip_beyond_warp() is some(strip) {
-    return Impasse { seam: max(strip - 1, 0), unmet: design.alignments.size }
+    return Impasse { snag: :seam(max(strip - 1, 0)), unmet: design.alignments.size }
   }
 
   if solver.solve(design) is :stuck(impasse) { impasse } else { none }
@@ -165,11 +165,16 @@ fn has_rigid_conflict(design: Design) -> Bool {
 // The adjustable blocks, not yet changed, of which one has to change to get past a trial's impasse.
 // Each is given with its present length.
 fn suspects(design: Design, trial: Trial) -> List<Change> {
-  seam = trial.impasse.seam
-  at_seam = design.alignments.filter(alignment => alignment.seam() == seam)
+  // The strips at the snag run from `left` to `right`, and none before `first` has a part in it.
+  (left, right, first) = match trial.impasse.snag {
+    :seam(seam) => (seam, seam + 1, seam)
+    :top(strip) => (max(strip - 1, 0), min(strip + 1, design.strips.size - 1), 0)
+  }
+
+  at_snag = design.alignments.filter(alignment => left <= alignment.seam() < right)
   changed = changes.apply(design, trial.changes)
-  is_local = obstacle(Design { ..changed, alignments: at_seam }) is not none
-  involved = Set.of(if is_local { design.strips[seam..seam + 2] } else { design.strips[seam..] })
+  is_local = obstacle(Design { ..changed, alignments: at_snag }) is not none
+  involved = Set.of(if is_local { design.strips[left..right + 1] } else { design.strips[first..] })
   var found = List<Change>()
   for pattern in involved {
     for block, given in design.patterns[pattern].blocks {

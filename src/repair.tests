@@ -5,9 +5,10 @@ import ./reader
 // The solver judges each variation here, and is itself compared with the model in solver.tests.
 test "settles whatever can be settled, by the smallest single change if there is one" (seed: u64) {
   var rng = random.new(seed)
-  for round in 0..40 {
+  for round in 0..60 {
     var design = model.small_design(edit rng)
-    if round >= 20 { design.warp = model.shortest_warp(design) + rng.below(4) }
+    if 20 <= round < 50 { design.warp = model.shortest_warp(design) + rng.below(4) }
+    if round >= 40 { design = model.with_top(design, edit rng) }
     if solver.solve(design) is :solved(_) { continue }
     workable = model.variations(design).filter(((varied, _)) => solver.solve(varied) is :solved(_))
     remedy = settle(design, 2, max_trials)

@@ -7,7 +7,10 @@
 // so only a few *shifts* between two neighbors are worth trying. Under each, a leader block either
 // meets a partner or has to stay off the cloth, which leaves spans of starts. Alignments only tie
 // neighbors, so one pass from right to left narrows these to the starts that suit the whole cloth.
-import ./design { Alignment, Design }
+//
+// A `top` line narrows no links. It allows its strip only single starts, which unlike spans don't
+// merge, and so could multiply at every seam.
+import ./design { Alignment, Design, Top }
 import ./places { Marked, both_in_view, marked }
 import ./spans { Span }
 
@@ -17,9 +20,13 @@ pub data Link { shift: Int, starts: List<Span> }
 
 pub type Seam = free | tied(List<Link>)
 
-// The pass could go no further than this seam, and `unmet` alignments were left.
-pub data Impasse { seam: Size, unmet: Int }
+// A seam that can't be crossed, or the strip that can't begin as the `top` line says.
+pub type Snag = seam(Size) | top(Size)
 
+// The pass could go no further than this snag, and `unmet` alignments were left.
+pub data Impasse { snag: Snag, unmet: Int }
+
+// If it's solved, at least one of the layouts that the seams allow begins as the `top` line says.
 pub type Solution = solved(List<Seam>) | stuck(Impasse)
 
 pub fn solve(design: Design) -> Solution {
@@ -41,7 +48,7 @@ pub fn solve(design: Design) -> Solution {
 
     for alignment in alignments {
       narrow(edit links, design, alignment)
-      if links.is_empty() { return :stuck(Impasse { seam, unmet }) }
+      if links.is_empty() { return :stuck(Impasse { snag: :seam(seam), unmet }) }
       unmet -= 1
     }
 
@@ -49,10 +56,44 @@ pub fn solve(design: Design) -> Solution {
     seams.push(:tied(links))
   }
 
-  :solved(seams.reversed())
+  seams.reverse()
+  if design.top is some(top) {
+    allowed = narrow_from_left(design, edit seams)
+    if top_starts(design, top, allowed[top.place.strip]).is_empty() {
+      return :stuck(Impasse { snag: :top(top.place.strip), unmet })
+    }
+  }
+
+  :solved(seams)
 }
 
-// Whether there'd be a way to cut if the design had just these alignments.
+// Keeps just the choices that can be carried on to the left edge of the cloth too. Returns, for
+// each strip, every start at which all the alignments can hold.
+pub fn narrow_from_left(design: Design, edit seams: [Seam]) -> List<List<Span>> {
+  var allowed =
+    List.filled_by(design.strips.size, strip => List.filled(1, every_start(design, strip)))
+  for left, edit seam in seams {
+    if edit seam is :tied(links) {
+      for edit link in links { link.starts = spans.intersection(link.starts, allowed[left]) }
+      allowed[left] = linked_starts(links)
+      allowed[left + 1] =
+        spans.merged(links.flat_map(link => link.starts.map(span => span.shifted(link.shift))))
+    }
+  }
+
+  allowed
+}
+
+// Those of its strip's allowed starts at which the cloth begins as the `top` line says, in order.
+pub fn top_starts(design: Design, top: Top, allowed: [Span]) -> List<Int> {
+  Marked { repeat, blocks } = marked(design, top.place)
+  blocks
+    .map(block => (block.point - design.hem).floor_mod(repeat))
+    .filter(start => allowed.any(span => span.from <= start < span.to))
+    .sorted()
+}
+
+// Whether there'd be a way to cut if the design had just these alignments, and any `top` line.
 pub fn can_hold(design: Design, alignments: [Alignment]) -> Bool {
   solve(Design { ..design, alignments }) is :solved(_)
 }

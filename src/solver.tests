@@ -71,3 +71,11 @@ test "a leader that meets a long and a short partner in turn may be seen with ju
 
   expect linked_layouts(design).sorted() == model.all_layouts(design)
 }
+
+test "a top is ruled out just if no layout begins that way" (seed: u64) {
+  var rng = random.new(seed)
+  for _ in 0..5 {
+    design = model.with_top(model.small_design(edit rng), edit rng)
+    expect (solve(design) is :stuck(_)) == model.all_layouts(design).is_empty()
+  }
+}

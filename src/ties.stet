@@ -14,17 +14,10 @@ pub type Ties {
 }
 
 pub fn Ties.new(design: Design, take seams: List<Seam>) -> Ties {
-  var allowed =
-    List.filled_by(design.strips.size, strip => List.filled(1, solver.every_start(design, strip)))
+  allowed = solver.narrow_from_left(design, edit seams)
   var groups: List<Size> = [0]
-  for left, edit seam in seams {
+  for left, seam in seams {
     groups.push(if seam is :free { left + 1 } else { groups[left] })
-    if edit seam is :tied(links) {
-      for edit link in links { link.starts = spans.intersection(link.starts, allowed[left]) }
-      allowed[left] = solver.linked_starts(links)
-      allowed[left + 1] =
-        spans.merged(links.flat_map(link => link.starts.map(span => span.shifted(link.shift))))
-    }
   }
 
   repeats = design.strips.map(pattern => design.patterns[pattern].repeat())
