@@ -1,4 +1,5 @@
 import random
+import ./design { Place, Top }
 import ./model
 import ./plan { Plan }
 import ./reader
@@ -84,4 +85,22 @@ test "24 strips that needn't line up waste only what the flaws force them to" {
 
   // Each band on hand gives three pieces, the last from 704 on.
   expect cost_of(planned(design, 200_000)) == (3, 9 * 30_400_000, 5 * 100_800_000)
+}
+
+test "no plan that begins as she asked is better than one that's said to be the best" (seed: u64) {
+  var rng = random.new(seed)
+  for effort in [0, 300, 3_000] {
+    design = model.with_bands(model.with_top(model.small_design(edit rng), edit rng), edit rng)
+    :solved(seams) = solver.solve(design) else continue
+    made = planned(design, effort)
+    if made.is_least { expect least_cost(design) == cost_of(made) }
+    if Ties.new(Design { ..design, top: none }, seams).are_one_way() { expect made.is_least }
+    expect cost_of(made) <= cost_of(planned(Design { ..design, on_hand: [] }, effort))
+  }
+}
+
+test "the best plan is still promised at the very edge of the bounds, wherever the top is" {
+  (strips, offset) = each((6, 9), (24, 20))
+  top = Top { place: Place { strip: each(0, 3, strips - 1), block: "b" } }
+  expect planned(Design { ..stairs(strips, offset), top }, 0).is_least
 }

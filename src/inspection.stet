@@ -1,5 +1,5 @@
-// Says what it means for an alignment to hold, and checks that block by block. The solver doesn't
-// use this module, which is here to judge its answers.
+// Says what it means for an alignment or a `top` line to hold, and checks that block by block. The
+// solver doesn't use this module, which is here to judge its answers.
 //
 // Positions are measured along a woven band, and a *turn* counts the repeats before a block.
 import ./design { Alignment, Design, Pattern, Place, Point }
@@ -30,7 +30,7 @@ spec fn point_at(pattern: Pattern, index: Int, turn: Int, point: Point) -> Int {
 }
 
 // Some block of the place has its point a whole number of repeats from this position.
-spec fn has_place_at(pattern: Pattern, place: Place, position: Int) -> Bool {
+pub spec fn has_place_at(pattern: Pattern, place: Place, position: Int) -> Bool {
   repeat = pattern.blocks.sum(block => block.length)
   any index, block in pattern.blocks {
     block.name == place.block
@@ -132,6 +132,13 @@ fn is_place_at(pattern: Pattern, place: Place, position: Int) -> Bool {
   }
 
   false
+}
+
+// Whether the finished cloth's top edge is at this place.
+pub fn Sewn.begins_at(self, place: Place) -> Bool {
+  claim result == has_place_at(@pattern, place, @top)
+
+  is_place_at(@pattern, place, @top)
 }
 
 fn is_block_met(alignment: Alignment, leading: Sewn, following: Sewn, index: Size) -> Bool {

@@ -68,3 +68,13 @@ test "a partner that's never met isn't looked for all down the cloth" {
     """)
   expect is_met(design.alignments[0], sewn(design, 0, 0), sewn(design, 1, 10))
 }
+
+test "agrees with the model on how the cloth begins" (seed: u64) {
+  var rng = random.new(seed)
+  design = model.with_top(model.small_design(edit rng), edit rng)
+  place = design.top?.place else panic("the design has a top")
+  for mark in 0..50 {
+    expect sewn(design, place.strip, mark).begins_at(place)
+      == model.begins_as_asked(design, design.strips.map(_ => Int(mark)))
+  }
+}

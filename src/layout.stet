@@ -3,11 +3,15 @@
 // This is a beam search from left to right. Strips that are tied by alignments form a *group*,
 // which can only slide as a whole. Sliding a cloth that's all one group just adds waste before the
 // first cuts, so each candidate keeps its last group as early as its links allow.
+//
+// With a `top` line, the search begins at that strip, whose group can't slide. It goes from there
+// to the left edge, and then to the right one.
 import ./cutting { Piece }
 import ./design { Design }
 import ./ordering
 import ./solver { Seam }
 import ./spans { Span }
+import ./ties { Ties }
 
 // `is_least` says that no other starts need less weaving. If it's false, that isn't known.
 pub data Layout { starts: List<Int>, is_least: Bool }
@@ -16,7 +20,7 @@ pub data Layout { starts: List<Int>, is_least: Bool }
 pub data Candidate { starts: List<Int>, group: Size, room: Int }
 
 // Candidates for the whole cloth, least wasteful first. If it's exhaustive, they and their slides
-// give every set of pieces that the alignments allow.
+// give every set of pieces that the alignments and any `top` line allow.
 pub data Beam { candidates: List<Candidate>, is_exhaustive: Bool }
 
 // A cloth with more strips or more links keeps fewer candidates, so that it takes no longer.
@@ -33,14 +37,40 @@ pub fn choose(design: Design, seams: [Seam], width: Int) -> Layout {
 }
 
 pub fn search(design: Design, seams: [Seam], width: Int) -> Beam {
-  var beam: List<Candidate> = [Candidate { starts: [], group: 0, room: 1 }]
-  var is_exhaustive = seams.all(seam => seam is :tied(_))
-  for _ in design.strips {
+  is_exhaustive = seams.all(seam => seam is :tied(_))
+  top = design.top else return Beam { candidates: [Candidate.fixed([])], is_exhaustive }.completed(
+    design, seams, width,
+  )
+
+  (strip, ties) = (top.place.strip, Ties.new(design, seams))
+  mirrored = Design { ..design, strips: design.strips[..strip + 1].reversed() }
+  var beam = Beam {
+    candidates: ties.top_starts.map(start => Candidate.fixed([start])),
+    is_exhaustive,
+  }.completed(mirrored, ties.leftwards_from(strip), width, turns_back: true)
+
+  beam.candidates = beam.candidates.map(each => Candidate.fixed(each.starts.reversed()))
+  beam.completed(design, seams, width)
+}
+
+// Adds the rest of the design's strips. If the search then turns back to carry on from the first
+// strip, candidates that differ there have to be kept apart.
+fn Beam.completed(
+  self,
+  design: Design,
+  seams: [Seam],
+  width: Int,
+  turns_back: Bool = false,
+) -> Beam {
+  var beam = @candidates, is_exhaustive = @is_exhaustive
+  for _ in @candidates[0].starts.size..design.strips.size {
     var seen = Set<Outlook>(), ranked = List<(Int, Candidate)>()
     for candidate in beam {
       for next in candidate.with_next_strip(design, seams) {
         for slid in next.slides(design) {
-          if seen.add(slid.outlook(design)) { ranked.push((waste(design, slid.starts), slid)) }
+          if seen.add(slid.outlook(design, turns_back)) {
+            ranked.push((waste(design, slid.starts), slid))
+          }
         }
       }
     }
@@ -72,6 +102,8 @@ fn waste(design: Design, starts: [Int]) -> Int {
 
   total
 }
+
+fn Candidate.fixed(take starts: List<Int>) -> Candidate { Candidate { starts, group: 0, room: 1 } }
 
 fn Candidate.last_start(self) -> Int { @starts[@starts.size - 1] }
 
@@ -138,11 +170,12 @@ fn Candidate.slides(self, design: Design) -> List<Candidate> {
 }
 
 // All of a candidate that can affect its waste, now or later. Which strip has which piece doesn't.
-type Outlook { pieces: List<(Size, Bool, Int)>, last_start: Int, room: Int }
+type Outlook { pieces: List<(Size, Bool, Int)>, first_start: Int?, last_start: Int, room: Int }
 
-fn Candidate.outlook(self, design: Design) -> Outlook {
+fn Candidate.outlook(self, design: Design, turns_back: Bool) -> Outlook {
   var pieces = List<(Size, Bool, Int)>()
   for strip, start in @starts { pieces.push((design.strips[strip], strip >= @group, start)) }
   pieces.sort()
-  Outlook { pieces, last_start: @last_start(), room: @room }
+  first_start: Int? = if turns_back { @starts[0] } else { none }
+  Outlook { pieces, first_start, last_start: @last_start(), room: @room }
 }

@@ -4,8 +4,9 @@ import ./reader
 
 test "the starts are allowed, and are the best whenever they're said to be" (seed: u64) {
   var rng = random.new(seed)
-  for _ in 0..4 {
-    design = model.small_design(edit rng)
+  for round in 0..8 {
+    var design = model.small_design(edit rng)
+    if round >= 4 { design = model.with_top(design, edit rng) }
     :solved(seams) = solver.solve(design) else continue
     allowed = model.all_layouts(design)
     least = allowed.map(starts => model.least_weaving(design, starts)).min()
@@ -22,4 +23,31 @@ test "strips that needn't line up are cut with no waste" {
   design = reader.read_design("length 103\npattern p\nblock a 7\nblock b 30\nstrips p p p p p p")
   :solved(seams) = solver.solve(design) else panic("nothing was asked")
   expect waste(design, choose(design, seams, 1).starts) == 0
+}
+
+test "strips that needn't line up follow the one that the top names, wherever it is" {
+  design = reader.read_design(
+    "length 103\npattern p\nblock a 7\nblock b 30\nstrips p p p p p p\ntop {each(1..=6)} a"
+  )
+  :solved(seams) = solver.solve(design) else panic("no alignment was asked")
+  expect waste(design, choose(design, seams, 1).starts) == 0
+}
+
+test "two tops that give the same pieces on their left are both tried on their right" {
+  design = reader.read_design("""
+    length 40
+    pattern p
+      block a 5
+      block x 5
+      block a 5
+      block y 5
+    pattern q
+      block z 20
+    strips p p q
+    align 1 x with 2 y
+    align 2 {each("x", "y")} end with 3 z
+    top 2 a
+    """)
+  :solved(seams) = solver.solve(design) else panic("the design is workable")
+  expect choose(design, seams, 8).starts[2] == 0
 }

@@ -112,6 +112,7 @@ fn expect_true_page(design: Design, printed: Str) {
   var page = Page.new(printed)
   marks = page.cut_pieces(design)
   expect design.alignments.all(alignment => model.lines_up(design, alignment, marks))
+  expect model.begins_as_asked(design, marks)
   expect page.read_preview(design, marks) == design.length
   expect page.is_finished()
 }
@@ -421,4 +422,15 @@ test "a short warp, or a flaw outside its band, is refused" with scenarios {
       expect result.exit_code == 2 and result.stdout == "" and result.stderr.contains(message)
     }
   })
+}
+
+test "a cloth that can begin as she asked gets a page, and does" (seed: u64) {
+  var rng = random.new(seed)
+  drawn = model.workable_design(edit rng, has_top: true).0
+  for each in [drawn, model.with_bands(drawn, edit rng)] {
+    design = weaver.scaled(each, 6_250)
+    typed = reader.read_design(weaver.design_file(design))
+    made = plan.make(typed, effort: 3_000) else panic("the design is workable")
+    expect_true_page(design, page_for(typed, made))
+  }
 }

@@ -39,7 +39,7 @@ pub fn small_design(edit rng: random.Rng) -> Design {
 
 // A design that's too large for `all_layouts`, with starts at which its alignments hold. The starts
 // are drawn first, and the alignments are then read off the cloth that they give.
-pub fn workable_design(edit rng: random.Rng) -> (Design, List<Int>) {
+pub fn workable_design(edit rng: random.Rng, has_top: Bool = false) -> (Design, List<Int>) {
   var patterns = List<Pattern>(), line = 0
   for number in 0..rng.between(1, 4) {
     var blocks = List<Block>(), left = [20, 40, 60, 120, 2 * rng.between(5, 60)][rng.below(5)]
@@ -57,7 +57,12 @@ pub fn workable_design(edit rng: random.Rng) -> (Design, List<Int>) {
   strips = List.filled_by(rng.between(1, 12), _ => Size(rng.below(patterns.size)))
   (length, hem) = (rng.between(1, 300), if rng.chance(0.2) { 0 } else { rng.below(50) })
   var design = Design { unit: "cm", length, hem, patterns, strips, alignments: [] }
-  starts = List.filled_by(design.strips.size, strip => rng.below(repeat_of(design, strip)))
+  var starts = List.filled_by(design.strips.size, strip => rng.below(repeat_of(design, strip)))
+  if has_top { design = with_top(design, edit rng) }
+  while design.top is some(Top { place, .. }) and not begins_as_asked(design, starts) {
+    starts[place.strip] = (starts[place.strip] + 1) % repeat_of(design, place.strip)
+  }
+
   for right in 1..starts.size {
     for _ in 0..rng.below(5) {
       alignment = Alignment {
@@ -72,6 +77,7 @@ pub fn workable_design(edit rng: random.Rng) -> (Design, List<Int>) {
     }
   }
 
+  if edit design.top is some(top) { top.line = line + 1 }
   (design, starts)
 }
 

@@ -2,7 +2,7 @@
 // inspected, at the marks that the weaver will really cut, before it's returned.
 import ./allotting
 import ./cutting { Band, Piece, Totals }
-import ./design { Design }
+import ./design { Design, Top }
 import ./inspection { sewn }
 import ./layout
 import ./ordering
@@ -16,7 +16,7 @@ pub data Plan {
   is_least: Bool,     // whether it's known that no other plan is better
 }
 
-// Returns none if the alignments conflict.
+// Returns none if the alignments conflict, with each other or with the `top` line.
 pub fn make(design: Design, effort: Int = allotting.full_effort) -> Plan? {
   claim if result is some(plan) {
     every alignment in design.alignments {
@@ -36,6 +36,23 @@ pub fn make(design: Design, effort: Int = allotting.full_effort) -> Plan? {
         sewn(design, alignment.leader.strip, plan.marks[alignment.leader.strip]),
         sewn(design, alignment.partner.strip, plan.marks[alignment.partner.strip]),
       )
+    }
+  }
+
+  // The cloth begins as the `top` line says.
+  claim if result is some(plan) and design.top is some(Top { place, .. }) {
+    sewn(design, place.strip, plan.marks[place.strip]).begins_at(place)
+  }
+
+  // Whichever band she cuts that strip from, the hem takes nothing below the point that she named.
+  claim if result is some(plan) and design.top is some(Top { place, .. }) {
+    every band in plan.bands {
+      every cut in band.cuts {
+        edge = (band.on_hand?.start else 0) + cut.from + design.hem
+        if cut.strip == place.strip {
+          inspection.has_place_at(design.patterns[band.pattern], place, edge)
+        }
+      }
     }
   }
 
@@ -65,6 +82,11 @@ pub fn make(design: Design, effort: Int = allotting.full_effort) -> Plan? {
     leading = sewn(design, alignment.leader.strip, plan.marks[alignment.leader.strip])
     following = sewn(design, alignment.partner.strip, plan.marks[alignment.partner.strip])
     if not inspection.is_met(alignment, leading, following) { panic("the cuts break an alignment") }
+  }
+
+  if design.top is some(Top { place, .. }) {
+    piece = sewn(design, place.strip, plan.marks[place.strip])
+    if not piece.begins_at(place) { panic("the cloth doesn't begin as she asked") }
   }
 
   plan

@@ -18,6 +18,8 @@ import ./spans { Span }
 // later. Each such choice can be carried on to the right edge of the cloth.
 pub data Link { shift: Int, starts: List<Span> }
 
+pub fn Link.right_starts(self) -> List<Span> { @starts.map(span => span.shifted(@shift)) }
+
 pub type Seam = free | tied(List<Link>)
 
 // A seam that can't be crossed, or the strip that can't begin as the `top` line says.
@@ -76,8 +78,7 @@ pub fn narrow_from_left(design: Design, edit seams: [Seam]) -> List<List<Span>> 
     if edit seam is :tied(links) {
       for edit link in links { link.starts = spans.intersection(link.starts, allowed[left]) }
       allowed[left] = linked_starts(links)
-      allowed[left + 1] =
-        spans.merged(links.flat_map(link => link.starts.map(span => span.shifted(link.shift))))
+      allowed[left + 1] = spans.merged(links.flat_map(link => link.right_starts()))
     }
   }
 

@@ -1,16 +1,18 @@
 // The solver's links, narrowed so that each can be carried on to the left edge of the cloth too.
 import random
 import ./design { Design }
-import ./solver { Seam }
+import ./solver { Link, Seam }
 import ./spans { Span }
 
-// `allowed` has, for each strip, every start that it has in some layout of the whole cloth. Strips
-// that are tied together have the same number in `groups`.
+// `allowed` has, for each strip, every start at which all the alignments can hold. Strips that are
+// tied together have the same number in `groups`.
 pub type Ties {
   seams: List<Seam>,
   allowed: List<List<Span>>,
   groups: List<Size>,
   repeats: List<Int>,
+  top_strip: Size?,
+  pub readonly top_starts: List<Int>,  // those that a `top` line leaves its strip, in order
 }
 
 pub fn Ties.new(design: Design, take seams: List<Seam>) -> Ties {
@@ -21,7 +23,17 @@ pub fn Ties.new(design: Design, take seams: List<Seam>) -> Ties {
   }
 
   repeats = design.strips.map(pattern => design.patterns[pattern].repeat())
-  Ties { seams, allowed, groups, repeats }
+  top_starts =
+    design.top.map(top => solver.top_starts(design, top, allowed[top.place.strip])) else []
+  Ties { seams, allowed, groups, repeats, top_strip: design.top?.place.strip, top_starts }
+}
+
+// The seams from this strip to the left edge, as they'd be on the cloth's mirror image.
+pub fn Ties.leftwards_from(self, strip: Size) -> List<Seam> {
+  @seams[..strip].reversed().map(seam => {
+    :tied(links) = seam else return Seam.free
+    Seam.tied(links.map(link => Link { shift: -link.shift, starts: link.right_starts() }))
+  })
 }
 
 pub fn Ties.group_of(self, strip: Size) -> Size { @groups[strip] }
@@ -43,7 +55,7 @@ pub fn Ties.are_one_way(self) -> Bool {
 
 fn width(starts: [Span]) -> Int { starts.sum(span => span.to - span.from) }
 
-// Gives a strip the first start from `wanted` on that it may have.
+// Gives a strip the first start from `wanted` on that the alignments allow, and then keeps the top.
 pub fn Ties.slide(self, edit starts: [Int], strip: Size, wanted: Int) {
   from = wanted % @repeats[strip]
   start = match @allowed[strip].first_where(span => from < span.to) {
@@ -60,8 +72,17 @@ pub fn Ties.realign(self, edit starts: [Int], strip: Size, edit rng: random.Rng)
   if rng.choice(@beside(starts, neighbor, strip)) is some(start) { @pin(edit starts, strip, start) }
 }
 
-// Gives a strip an allowed start. Those that have to follow it move by as much, if they can.
+// Pulls a strip to this start. If that spoils the cloth's top, its strip is pulled on to the next
+// start that the `top` line allows.
 fn Ties.pin(self, edit starts: [Int], strip: Size, start: Int) {
+  @pull(edit starts, strip, start)
+  top_strip = @top_strip else return
+  next = @top_starts.first_where(each => each >= starts[top_strip]) else @top_starts[0]
+  if next != starts[top_strip] { @pull(edit starts, top_strip, next) }
+}
+
+// Gives a strip an allowed start. Those that have to follow it move by as much, if they can.
+fn Ties.pull(self, edit starts: [Int], strip: Size, start: Int) {
   distance = start - starts[strip]
   starts[strip] = start
   for step in [-1, 1] {

@@ -31,3 +31,22 @@ test "strips that are slid or realigned still line up" (seed: u64) {
     expect design.alignments.all(alignment => model.lines_up(design, alignment, starts))
   }
 }
+
+test "a cloth whose strips are slid or realigned still begins as she asked" (seed: u64) {
+  var rng = random.new(seed)
+  (design, given) = model.workable_design(edit rng, has_top: true)
+  :solved(seams) = solver.solve(design) else panic("the design is workable")
+  ties = Ties.new(design, seams)
+  var starts = copy given
+  for _ in 0..8 {
+    strip = rng.below(starts.size)
+    if rng.chance(0.5) {
+      ties.realign(edit starts, strip, edit rng)
+    } else {
+      ties.slide(edit starts, strip, rng.below(500))
+    }
+
+    expect model.begins_as_asked(design, starts)
+    expect design.alignments.all(alignment => model.lines_up(design, alignment, starts))
+  }
+}
