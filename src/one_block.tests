@@ -6,7 +6,12 @@ import ./weaver
 
 test "finds the change that trying each length in turn finds" (seed: u64) {
   var rng = random.new(seed)
-  for drawn in [model.small_design(edit rng), model.workable_design(edit rng).0] {
+  for drawn in [
+    model.small_design(edit rng),
+    model.workable_design(edit rng).0,
+    model.with_top(model.small_design(edit rng), edit rng),
+    model.workable_design(edit rng, has_top: true).0,
+  ] {
     var design = weaver.scaled(drawn, 3), blocks = List<Change>()
     pattern = design.strips[rng.below(design.strips.size)]
     for block in 0..min(design.patterns[pattern].blocks.size, 2) {

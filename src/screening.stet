@@ -6,12 +6,13 @@
 //
 // It follows the *top* of the cloth along each band, since a hem moves every start alike.
 import ./budget { Budget }
-import ./design { Alignment, Design }
+import ./design { Alignment, Design, Place }
 import ./places { Marked, MarkedBlock, in_view, marked }
 import ./wedges { Line, Wedge }
 
 // A seam that can't be crossed with any length from that in `near` to that in `far`, if the cloth
-// has just these alignments. Returns none if there may be no such seam, or if time runs out.
+// has just these alignments and any `top` line. Returns none if there may be no such seam, or if
+// time runs out.
 pub fn blocked_seam(near: Design, far: Design, alignments: [Alignment], budget: Budget) -> Size? {
   // A repeat that grows much longer could take in any number of its neighbor's.
   for index, pattern in near.patterns {
@@ -20,36 +21,69 @@ pub fn blocked_seam(near: Design, far: Design, alignments: [Alignment], budget: 
 
   by_seam = alignments.group_by(alignment => alignment.seam())
 
-  // The tops that suit the cloth to the right, give or take whole repeats, or none if any will do.
-  var right_tops: List<Wedge>? = none
-  for seam in reverse 0..near.strips.size - 1 {
-    at_seam = by_seam.get(seam) else {
-      right_tops = none
-      continue
-    }
-
-    // The shortest leading repeat goes first, so that the others have few turns to look at.
-    rules = at_seam.map(each => Rule.new(near, far, each)).sorted_by(rule => rule.repeat.near)
-    right_repeat = repeat_of(near, far, seam + 1)
-    var left_tops = List<Wedge>()
-    for meeting in rules[0].meetings {
-      if not budget.has_time() { return none }
-      (to_right, shift) = if rules[0].leads_from_left {
-        (meeting.lead, meeting.lead)
-      } else {
-        (Line.level(0), meeting.lead.times(-1))
+  // The cloth is crossed from each edge to this strip.
+  goal = near.top?.place.strip else 0
+  var asked = near.top.map(top => asked_tops(near, far, top.place))
+  for edge in [near.strips.size - 1, 0] {
+    // The tops that suit the cloth so far, give or take whole repeats, or none if any will do.
+    var tops: List<Wedge>? = none
+    step = (goal - edge).sign()
+    for crossed in 0..(goal - edge).abs() {
+      (from, to) = (edge + crossed * step, edge + (crossed + 1) * step)
+      seam = min(from, to)
+      at_seam = by_seam.get(seam) else {
+        tops = none
+        continue
       }
 
-      var tops = shifted(tops_with(meeting, rules), to_right)
-      if right_tops is some(allowed) { tops = within(tops, allowed, right_repeat) }
-      left_tops.append(shifted(tops, shift.times(-1)))
+      repeat = repeat_of(near, far, to)
+      reached = try cross(near, far, at_seam, from, tops, budget)
+      if reached.is_empty() { return seam }
+      tops = folded(reached, repeat)
+      if to == goal and tops is some(allowed) and edit asked is some(left) {
+        left = within(left, allowed, repeat)
+        if left.is_empty() { return seam }
+      }
     }
-
-    if left_tops.is_empty() { return seam }
-    right_tops = folded(left_tops, repeat_of(near, far, seam))
   }
 
   none
+}
+
+// The tops on a seam's other side that suit these on the strip `from`. Returns none if time runs
+// out.
+fn cross(
+  near: Design,
+  far: Design,
+  at_seam: [Alignment],
+  from: Size,
+  from_tops: List<Wedge>?,
+  budget: Budget,
+) -> List<Wedge>? {
+  // The shortest leading repeat goes first, so that the others have few turns to look at.
+  rules = at_seam.map(each => Rule.new(near, far, each)).sorted_by(rule => rule.repeat.near)
+  from_repeat = repeat_of(near, far, from)
+  var reached = List<Wedge>()
+  for meeting in rules[0].meetings {
+    if not budget.has_time() { return none }
+    (back, across) = if rules[0].leading_strip == from {
+      (Line.level(0), meeting.lead)
+    } else {
+      (meeting.lead, meeting.lead.times(-1))
+    }
+
+    var tops = shifted(tops_with(meeting, rules), back)
+    if from_tops is some(allowed) { tops = within(tops, allowed, from_repeat) }
+    reached.append(shifted(tops, across))
+  }
+
+  reached
+}
+
+// The tops at which the cloth begins as a `top` line says.
+fn asked_tops(near: Design, far: Design, place: Place) -> List<Wedge> {
+  moving(marked(near, place), marked(far, place), near.length)
+    .map(block => Wedge { from: block.point, to: block.point.plus(Line.level(1)) })
 }
 
 fn repeat_of(near: Design, far: Design, strip: Size) -> Line {
@@ -91,7 +125,7 @@ fn folded(tops: [Wedge], repeat: Line) -> List<Wedge>? {
 fn tops_with(meeting: Meeting, rules: [Rule]) -> List<Wedge> {
   var tops = rules[0].unspoiled(meeting.tops, meeting.lead)
   for rule in rules[1..] {
-    (to_leader, lead) = if rule.leads_from_left == rules[0].leads_from_left {
+    (to_leader, lead) = if rule.leading_strip == rules[0].leading_strip {
       (Line.level(0), meeting.lead)
     } else {
       (meeting.lead, meeting.lead.times(-1))
@@ -108,7 +142,7 @@ fn tops_with(meeting: Meeting, rules: [Rule]) -> List<Wedge> {
 
 // An alignment, measured along its leader's band.
 type Rule {
-  leads_from_left: Bool,
+  leading_strip: Size,
   repeat: Line,
   partner_repeat: Line,
   leaders: List<Leader>,
@@ -167,7 +201,7 @@ fn Rule.new(near: Design, far: Design, alignment: Alignment) -> Rule {
   }
 
   partner_repeat = repeat_of(near, far, alignment.partner.strip)
-  Rule { leads_from_left: alignment.leads_from_left(), repeat, partner_repeat, leaders, meetings }
+  Rule { leading_strip: alignment.leader.strip, repeat, partner_repeat, leaders, meetings }
 }
 
 // Whether a leader that meets its partner at the lead `needed` may, `woven` later, at this one.

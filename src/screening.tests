@@ -10,7 +10,12 @@ test "a range is ruled out only if no length in it works, and one length just if
   seed: u64,
 ) {
   var rng = random.new(seed)
-  for drawn in [model.small_design(edit rng), model.workable_design(edit rng).0] {
+  for drawn in [
+    model.small_design(edit rng),
+    model.workable_design(edit rng).0,
+    model.with_top(model.small_design(edit rng), edit rng),
+    model.workable_design(edit rng, has_top: true).0,
+  ] {
     pattern = drawn.strips[rng.below(drawn.strips.size)]
     block = rng.below(drawn.patterns[pattern].blocks.size)
     varied = List.filled_by(16, index => {
