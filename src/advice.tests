@@ -82,8 +82,9 @@ fn follow_offer(edit page: Page, design: Design) -> Design {
 
 test "the change as it's printed is allowed, and gives the plan that's promised" (seed: u64) {
   var rng = random.new(seed)
-  for _ in 0..10 {
-    design = weaver.life_size(model.small_design(edit rng), edit rng)
+  for round in 0..15 {
+    var design = weaver.life_size(model.small_design(edit rng), edit rng)
+    if round >= 10 { design = model.with_top(design, edit rng) }
     if plan.make(design) is not none { continue }
 
     // With so few trials, some offers come from the search and some from the other methods.
@@ -92,6 +93,7 @@ test "the change as it's printed is allowed, and gives the plan that's promised"
     edited = follow_offer(edit page, design)
     made = plan.make(edited) else panic("the change settles nothing")
     expect edited.alignments.all(alignment => model.lines_up(edited, alignment, made.marks))
+    expect model.begins_as_asked(edited, made.marks)
 
     promise = "You would then weave _ {design.unit}."
       + " Edit the design and run it again for the cutting marks."
@@ -146,9 +148,10 @@ fn has_workable_length(design: Design, pattern: Size, block: Size, leeway: Leewa
 
 test "a change is offered just if some length that she could type would do" (seed: u64) {
   var rng = random.new(seed)
-  for _ in 0..20 {
+  for round in 0..30 {
     scale = [10, 20, 50, 100, 200][rng.below(5)]
     var design = weaver.scaled(model.small_design(edit rng), scale)
+    if round >= 20 { design = model.with_top(design, edit rng) }
     if plan.make(design) is not none { continue }
 
     // With one adjustable block, the search never has to give up.

@@ -599,3 +599,34 @@ test "a second top, or one on a missing strip or block, is refused" with scenari
     }
   })
 }
+
+test "a top that the alignments rule out is a conflict, which the offer settles" with scenarios {
+  // Without its top, this cloth is cut so as to show just one babadua.
+  input = """
+    length 45
+    pattern gold
+      block babadua 10
+      block adwen 20
+    pattern green
+      block plain 31 adjustable 28 to 34
+    strips gold green
+    align 1 babadua with 2 plain
+    top 1 babadua
+    """
+  with_tool(() => {
+    stdout = """
+      These alignments can't hold together:
+        line 8: the start of every babadua on strip 1 is level with the start of some plain on strip 2
+        line 9: the start of some babadua on strip 1 is level with the top of the cloth
+
+      To make every alignment hold, change:
+        line 6: plain in pattern green, from 31 to 30 cm
+      You would then weave 90 cm. Edit the design and run it again for the cutting marks.
+
+      """
+    expect run_command("-", input: input) == CommandResult { exit_code: 1, stdout }
+    expect run_command("-", input: input.replace("top 1 babadua", "")).exit_code == 0
+    settled = input.replace("plain 31", "plain 30")
+    expect_true_page(reader.read_design(settled), run_command("-", input: settled).stdout)
+  })
+}

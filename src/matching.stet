@@ -4,11 +4,13 @@
 // alike. Each pattern has only thousands of *variants*, but there are millions of pairs of them. So
 // the leading variants are grouped by how far it is from one leader to the next, and each group
 // keeps just the variants of the other pattern that have a partner there. The same is then done for
-// the leader after that, until the cloth is filled or nothing is left.
+// the leader after that, until the cloth is filled or nothing is left. A `top` line then has to be
+// met by that pair of neighbors, on the side that has its strip's pattern.
 import ./changes { Change, Remedy }
 import ./design { Alignment, Block, Design, Place }
 import ./lengths { Length }
 import ./places { Marked, MarkedBlock, both_in_view, marked }
+import ./spans { Span }
 
 // These limit the work, so that it needs no deadline. They allow for eight named blocks of which
 // four have nine lengths each, and for a cloth of 400 that has a leader every 0.5.
@@ -16,8 +18,15 @@ const max_lengths = 9
 const max_anchors = 8 * max_lengths.pow(4)
 const max_leaders_on_cloth = 800
 
-// A pattern with one choice of lengths.
-type Variant { changes: List<Change>, marked: Marked }
+// A pattern with one choice of lengths. `top` has its blocks that a `top` line names.
+type Variant { changes: List<Change>, marked: Marked, top: Marked? }
+
+// Whether the cloth may begin at any of these distances past this marked block's point.
+fn Variant.may_begin(self, block: Size, tops: Span) -> Bool {
+  Marked { repeat, blocks } = @top else return true
+  Span { from, to } = tops.shifted(@marked.blocks[block].point)
+  blocks.any(each => (each.point - from).floor_mod(repeat) < to - from)
+}
 
 // The block of a variant that's to be in the topmost meeting on the cloth.
 type Anchor { variant: Size, block: Size }
@@ -57,9 +66,17 @@ fn is_alike(design: Design, a: Place, b: Place) -> Bool {
   design.strips[a.strip] == design.strips[b.strip] and a.block == b.block and a.point == b.point
 }
 
+// The place that a `top` line names, if it's on an aligned strip with the pattern of this side.
+fn top_on(design: Design, side: Place) -> Place? {
+  place = try design.top?.place
+  is_aligned = design.alignments.any(each => each.seam() <= place.strip <= each.seam() + 1)
+  if is_aligned and design.strips[place.strip] == design.strips[side.strip] { place } else { none }
+}
+
 fn is_small_enough(design: Design, alignment: Alignment, step: Length) -> Bool {
   for place in [alignment.leader, alignment.partner] {
     var count: Int = marked(design, place).blocks.size
+    if top_on(design, place) is some(top) { count = max(count, marked(design, top).blocks.size) }
     for block in design.pattern_of(place.strip).blocks {
       (shorter, longer) = block.steps_of_leeway(step)
       choices = shorter + 1 + longer
@@ -94,9 +111,14 @@ fn variants(design: Design, place: Place, step: Length) -> List<Variant> {
     choices.retain(choice => changes.apply(design, choice).strip_beyond_warp() is none)
   }
 
-  choices.sorted_by(choice => (choice.size, changes.amount(design, choice))).map(choice => Variant {
-    changes: choice,
-    marked: marked(changes.apply(design, choice), place),
+  top = top_on(design, place)
+  choices.sorted_by(choice => (choice.size, changes.amount(design, choice))).map(choice => {
+    changed = changes.apply(design, choice)
+    Variant {
+      changes: choice,
+      marked: marked(changed, place),
+      top: top.map(at => marked(changed, at)),
+    }
   })
 }
 
@@ -133,22 +155,47 @@ fn Matcher.cut_here(self, leaders: [Anchor], partners: [Anchor], met: Int) -> Li
     // Whether a partner is in view depends only on its length, so one of each length will do.
     distance = @distance(long_enough[0], nth)
     var by_length = Map<Int, (Anchor, MarkedBlock)>()
+    var tops_by_length = Map<Int, List<Span>>()
     for anchor in partners {
       partner = @partner(anchor, distance) else panic("each of these leaders is met")
-      if not by_length.has(partner.length) { by_length[partner.length] = (anchor, partner) }
+      if by_length.has(partner.length) { continue }
+
+      // If the `top` line is for this side, it has to be one that suits some leader.
+      variant = @following[anchor.variant]
+      if variant.top is not none {
+        possible = tops_by_length.get_or_insert_by(partner.length, () => {
+          spans.merged(long_enough.filter_map(leader => @tops(leader, met, nth, partner)))
+        })
+
+        if not possible.any(tops => variant.may_begin(anchor.block, tops)) { continue }
+      }
+
+      by_length[partner.length] = (anchor, partner)
     }
 
     for anchor in long_enough {
       for _, (other, partner) in by_length {
-        tops = both_in_view(@leader(anchor, nth), partner, @offset, @cloth_length) else continue
-        if @highest_top(anchor) < tops.to and tops.from <= @lowest_top(anchor, met) {
-          return @leading[anchor.variant].changes + @following[other.variant].changes
+        tops = @tops(anchor, met, nth, partner) else continue
+        (leading, following) = (@leading[anchor.variant], @following[other.variant])
+        if leading.may_begin(anchor.block, tops.shifted(@offset))
+            and following.may_begin(other.block, tops) {
+          return leading.changes + following.changes
         }
       }
     }
   }
 
   none
+}
+
+// Where a cloth may begin that shows just leaders that are met, and has the `nth` of them in view
+// with this partner. That's measured from the point of the partner that the anchor meets.
+fn Matcher.tops(self, anchor: Anchor, met: Int, nth: Int, partner: MarkedBlock) -> Span? {
+  in_view = try both_in_view(@leader(anchor, nth), partner, @offset, @cloth_length)
+  from = max(in_view.from, @highest_top(anchor))
+  to = min(in_view.to, @lowest_top(anchor, met) + 1)
+  if from >= to { return none }
+  Span { from, to }.shifted(-@leader(anchor, 0).point - @offset)
 }
 
 // The leader that comes `nth` after the anchor.

@@ -32,9 +32,10 @@ fn two_patterns(edit rng: random.Rng) -> Design {
 
 test "finds a change just if trying every combination does" (seed: u64) {
   var rng = random.new(seed)
-  for round in 0..15 {
+  for round in 0..30 {
     var design = two_patterns(edit rng)
-    if round >= 10 { design.warp = model.shortest_warp(design) + rng.below(4) }
+    if 10 <= round < 20 { design.warp = model.shortest_warp(design) + rng.below(4) }
+    if round >= 15 { design = model.with_top(design, edit rng) }
     remedy = propose(design, 2)
     if remedy is :settled(found) {
       changed = changes.apply(design, found)
@@ -48,8 +49,9 @@ test "finds a change just if trying every combination does" (seed: u64) {
 
 test "whatever it says of a design of any kind is true" (seed: u64) {
   var rng = random.new(seed)
-  for _ in 0..20 {
-    design = model.small_design(edit rng)
+  for round in 0..40 {
+    var design = model.small_design(edit rng)
+    if round >= 20 { design = model.with_top(design, edit rng) }
     match propose(design, 2) {
       :settled(found) => expect solver.solve(changes.apply(design, found)) is :solved(_)
       :impossible => {
