@@ -104,3 +104,10 @@ test "the best plan is still promised at the very edge of the bounds, wherever t
   top = Top { place: Place { strip: each(0, 3, strips - 1), block: "b" } }
   expect planned(Design { ..stairs(strips, offset), top }, 0).is_least
 }
+
+test "refining finds the best plan that begins as she asked, for small cloths" {
+  var rng = random.new(each(0..300))
+  design = model.with_bands(model.with_top(model.small_design(edit rng), edit rng), edit rng)
+  made = plan.make(design) else return
+  if not made.is_least { expect least_cost(design) == cost_of(made) }
+}

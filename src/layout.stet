@@ -38,34 +38,27 @@ pub fn choose(design: Design, seams: [Seam], width: Int) -> Layout {
 
 pub fn search(design: Design, seams: [Seam], width: Int) -> Beam {
   is_exhaustive = seams.all(seam => seam is :tied(_))
-  top = design.top else return Beam { candidates: [Candidate.fixed([])], is_exhaustive }.completed(
-    design, seams, width,
-  )
+  var beam = Beam { candidates: [Candidate.fixed([])], is_exhaustive }
+  if design.top is some(top) {
+    (strip, ties) = (top.place.strip, Ties.new(design, seams))
+    mirrored = Design { ..design, strips: design.strips[..strip + 1].reversed() }
 
-  (strip, ties) = (top.place.strip, Ties.new(design, seams))
-  mirrored = Design { ..design, strips: design.strips[..strip + 1].reversed() }
-  var beam = Beam {
-    candidates: ties.top_starts.map(start => Candidate.fixed([start])),
-    is_exhaustive,
-  }.completed(mirrored, ties.leftwards_from(strip), width, turns_back: true)
+    // A lone piece wastes just its start, so these are already in order.
+    beam.candidates = ties.top_starts.map(start => Candidate.fixed([start]))
+    beam.complete(mirrored, ties.leftwards_from(strip), width, turns_back: true)
+    beam.candidates = beam.candidates.map(each => Candidate.fixed(each.starts.reversed()))
+  }
 
-  beam.candidates = beam.candidates.map(each => Candidate.fixed(each.starts.reversed()))
-  beam.completed(design, seams, width)
+  beam.complete(design, seams, width)
+  beam
 }
 
 // Adds the rest of the design's strips. If the search then turns back to carry on from the first
 // strip, candidates that differ there have to be kept apart.
-fn Beam.completed(
-  self,
-  design: Design,
-  seams: [Seam],
-  width: Int,
-  turns_back: Bool = false,
-) -> Beam {
-  var beam = @candidates, is_exhaustive = @is_exhaustive
+fn Beam.complete(edit self, design: Design, seams: [Seam], width: Int, turns_back: Bool = false) {
   for _ in @candidates[0].starts.size..design.strips.size {
     var seen = Set<Outlook>(), ranked = List<(Int, Candidate)>()
-    for candidate in beam {
+    for candidate in @candidates {
       for next in candidate.with_next_strip(design, seams) {
         for slid in next.slides(design) {
           if seen.add(slid.outlook(design, turns_back)) {
@@ -75,12 +68,10 @@ fn Beam.completed(
       }
     }
 
-    if ranked.size > width { is_exhaustive = false }
+    if ranked.size > width { @is_exhaustive = false }
     ranked.sort_by_int(entry => entry.0)
-    beam = ranked.first_items(width).map(entry => entry.1)
+    @candidates = ranked.first_items(width).map(entry => entry.1)
   }
-
-  Beam { candidates: beam, is_exhaustive }
 }
 
 // The pieces to cut from one pattern's band.

@@ -43,11 +43,14 @@ test "two tops that give the same pieces on their left are both tried on their r
       block y 5
     pattern q
       block z 20
-    strips p p q
-    align 1 x with 2 y
-    align 2 {each("x", "y")} end with 3 z
-    top 2 a
+    pattern r
+      block z 10
+    strips r p p q
+    align 2 a with 1 z
+    align 2 x with 3 y
+    align 3 {each("x", "y")} end with 4 z
+    top 3 a
     """)
   :solved(seams) = solver.solve(design) else panic("the design is workable")
-  expect choose(design, seams, 8).starts[2] == 0
+  expect choose(design, seams, 8).starts[3] == 0
 }
