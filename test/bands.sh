@@ -33,3 +33,13 @@ test "$(grep -c ': weave ' out)" = 3
 
 { stairs 1000 7.01; on_hand; } | expect_plan 1000 'This is the best way found.'
 test "$(grep -c ': weave ' out)" = 247
+
+# For strip 5 to begin on a whole a, its hem is the last 2 cm of a b.
+expect_top() {
+  { stairs "$1" "$2"; on_hand; echo 'top 5 a'; } | expect_plan "$1" "$3"
+  grep -q ' strip 5  *30 cm into b ' out
+}
+
+expect_top 24 20 'This is the best way to cut.'
+expect_top 6 7.0001 'This is the best way to cut.'
+expect_top 1000 7.01 'This is the best way found.'

@@ -51,3 +51,21 @@ eight_blocks() {
   for _ in $(seq 7); do echo 'block b 100'; done
   for _ in $(seq 24); do echo 'strips p'; done
 } | expect_offer 'a in pattern p, from 3.3333 to 85.6522 cm'
+
+# Changing four blocks would line this cloth up, but not so that it begins as she asked.
+for top in '1 babadua' '12 babadua middle'; do
+  {
+    printf 'length 56\nhem 2\nalign p babadua middle with q plain middle\ntop %s\n' "$top"
+    eight_blocks p 8 4 7 6 4 4 5 9
+    eight_blocks q 8 7 9 6 6 4 6 7
+    alternating_strips
+  } | expect_offer 'To make every alignment hold, change:'
+done
+
+# Half a million shorter lengths suit the alignment, but not the top.
+{
+  printf 'length 100\nalign p a with q a\ntop 13 a\n'
+  printf 'pattern p\nblock a 3.3333\nblock b 1 adjustable 1 to 101\n'
+  printf 'pattern q\nblock a 100\nblock b 100\n'
+  alternating_strips
+} | expect_offer 'b in pattern p, from 1 to 96.6667 cm'
