@@ -71,6 +71,8 @@ It exits with 0 for a plan, 1 for a conflict, 2 for a design that can't be read 
 | `align 1 A with 2 B offset 5` | B is 5 further down the cloth, or further up if the offset is negative. |
 | `align gold A with green B` | The same wherever a gold strip is beside a green one, on either side. |
 | `align gold A with gold B` | The same for each gold strip with a gold one on its right, as for checks or stairs. |
+| `top 1 A` | On strip 1, a block A starts exactly at the top edge of the finished cloth. |
+| `top 1 A middle` | The same for other points: `start`, `middle` or `end`. |
 | `warp 1500` | No new band is longer than this. There's no limit if you leave this out. |
 | `have gold 600` | A band of gold that you already have, 600 long. You may have several, of any pattern. |
 | `have gold 600 from 12` | The same for a band that begins 12 into gold's repeat. That has to be at least 0, and less than the repeat. |
@@ -81,6 +83,23 @@ Names are single words, and capitals don't matter. Numbers go up to 1000000, wit
 The preview stops after 10,000 rows of blocks, or fewer on a cloth of over 100 strips, and then says how much it drew.
 
 A design is refused if the repeat on the side that an `align` line names first is more than 100,000 times the repeat on its other side. That goes by the lengths as typed, whatever their ranges.
+
+## How your cloth begins
+
+The top of the cloth falls wherever gives the best plan, which may be partway through a block. To choose it yourself, add one `top` line anywhere in the design:
+
+    { cat examples/stole.kente; echo 'top 1 babadua'; } | tmp/main -
+
+    Pattern gold: weave 452 cm. It repeats every 30 cm.
+      From   To  Length  Use      Begins
+         0   28      28  waste
+        28  152     124  strip 1  18 cm into nkyimkyim (repeat 1, block 2)
+
+The hem lies above the top edge, so this piece begins 2 cm before its babadua. A new band still begins with its pattern's first block, even if that wastes most of a repeat.
+
+Give the strip by its number. If its pattern has several blocks of that name, you get whichever gives the best plan. What the page says about the least weaving or the best way to cut then compares only plans that begin as you asked. The bounds below, for the best plan and for being offered a change, still apply.
+
+If your alignments can hold, but not on a cloth that begins that way, you get a conflict that names the `top` line with them.
 
 ## Your warp and your bands
 
@@ -138,14 +157,16 @@ The proofs cover each run that ends with an answer. It isn't proved that every r
 
 **Checked on every run**, so that the program stops and prints no answer if one is wrong:
 - Every alignment holds along the whole cloth, at the cutting marks, and at least once both of the blocks that meet are in view: half of each is on the cloth, or it fills half of the cloth. It's proved that no plan skips this check, and that the check accepts exactly that.
+- The cloth begins as your `top` line says: one hem past the mark of that strip's piece lies the point that you named, of a block with that name. It's proved that no plan skips this check, and that the check accepts exactly that.
 - Each strip has exactly one piece, from its own pattern, and at the mark where its alignments were checked. It's proved that no plan skips this check either.
 - The plan has each of your bands once, as you described it. No piece overlaps a flaw or runs off its band, and no new band is longer than your warp. It's proved that no plan skips these checks.
 - An offered change names only adjustable blocks, within their ranges, and gives a plan that passes the checks above. It's proved that no offer skips making that plan.
 
 **Only tested**, against a slow model that tries everything on small designs:
-- A conflict is reported only if there's no way to cut, and names no alignment needlessly. Designs of up to 12 strips that are known to be workable are tried too.
+- A conflict is reported only if there's no way to cut that begins as you asked, and names no alignment or `top` line needlessly. Designs of up to 12 strips that are known to be workable are tried too.
 - No other order of the same pieces wastes less, and "No other way to cut needs less weaving" is true when it's printed.
 - "This is the best way to cut" is true when it's printed, and is printed within the bounds above. The second is also tried at those bounds.
+- With a `top` line, both of those sentences are true of the plans that begin as you asked.
 - A change is found if there is one, unless the output says that the search gave up, and each part of it is needed. The test that tries every length that can be typed has just one adjustable block. The two promises under "When a change is offered" are also tried on full-size designs that are known to have a change.
 
 **Only tested**, by typing generated designs and reading back what's printed:

@@ -21,9 +21,13 @@ import ./reader
 //   strips gold gold gold
 //   align 1 babadua with 2 plain
 //   align 2 babadua middle with 3 plain end offset 5
+//   top 1 babadua
 //   warp 1500
 //   have gold 600 from 12
 //     flaw 200 to 210
+//
+// The optional line `top 1 babadua` makes a babadua on strip 1 start exactly at the top edge of the
+// finished cloth, with the hem above it. Add `middle` or `end` to put that point of it there.
 data Options { design: cli.FileOrDash }
 
 Options is cli.Cli { design as "DESIGN" }

@@ -35,6 +35,7 @@ expect_text err 'no such file or folder'
 
 expect_exit 0 "$PROGRAM" --help
 expect_text out usage
+expect_text out 'top 1 babadua'
 
 # A page that was cut short mustn't pass for a plan.
 if [ -w /dev/full ]; then
