@@ -1,14 +1,27 @@
 import random
 import ./model
 
-test "a cloth is tied in one way just if no two of its layouts agree on a strip" (seed: u64) {
+fn expect_ways_counted(seed: u64) {
   var rng = random.new(seed)
   design = model.small_design(edit rng)
   :solved(seams) = solver.solve(design) else return
   layouts = model.all_layouts(design)
-  expect Ties.new(design, seams).are_one_way() == every strip in 0..design.strips.size {
+  aligned = Set.of(design.alignments.map(each => min(each.leader.strip, each.partner.strip)))
+  is_one_way = aligned.size == design.strips.size - 1 and every strip in 0..design.strips.size {
     Set.of(layouts.map(starts => starts[strip])).size == layouts.size
   }
+
+  expect Ties.new(design, seams).are_one_way() == is_one_way
+}
+
+test "one way means that all neighbors are aligned, and no two layouts agree on a strip" (
+  seed: u64,
+) {
+  expect_ways_counted(seed)
+}
+
+test "neighbors with no alignment aren't tied, even if each has only one start" {
+  expect_ways_counted(3294802722625579282)
 }
 
 test "strips that are slid or realigned still line up" (seed: u64) {
