@@ -144,23 +144,27 @@ Neither promise depends on how fast your machine is. The search usually takes a 
 
 ## How sure it is
 
-The proofs cover each run that ends with an answer. It isn't proved that every run does. They begin with the design as it was read.
+The proofs cover each run that ends with an answer. It isn't proved that every run does. Reading your file is only tested, and that includes working out which strips each `align` line covers.
 
 **Proved:**
-- Pieces, hems, waste and what's left add up to exactly the length on hand and the length woven, for each band and in all. Every piece has its full length, and none overlaps another. The printed lines that give these sums are only tested.
+- Pieces, hems, waste and what's left add up to exactly the length on hand and the length woven, for each band and in all. Every piece has its full length, and none overlaps another.
 - The From, To and Length in a band's table are exactly those of its cuts, and each cut has one row, which names its strip. The rows run from 0 to the length that you're told to weave, or to the end of a band on hand, with no gap or overlap.
 - Counting repeats and blocks as the Begins column says brings you to that row's mark.
-- The page has the table of every band, and is printed whole unless the exit code says otherwise. Setting a table's cells in columns, under their headings, is only tested, and so are the order and numbering of the bands, and the line above a band on hand.
-- The preview is drawn from rows that have the blocks that really lie there, from the top of the cloth to its bottom or the limit on rows. Turning those into letters, levels and a legend is only tested.
-- Applying an offered change keeps your blocks in their order, and alters only adjustable ones, within their ranges. The search for a change is only given a design in which no pattern on hand is adjustable.
-- No design is accepted, and no change is offered, with a repeat that's over the limit of 100,000 times, or a warp that's too short. That a design within those limits is accepted, and what a refusal says, are only tested.
+- The page has the table of every band, and is printed whole unless the exit code says otherwise.
+- The blocks that are worked out for the preview are those that really lie there, from the top of the cloth to where the preview stops.
+- An offered change never reorders your blocks.
+- No design is accepted, and no change is offered, if the warp would be too short, or if the repeat that an `align` line names first would be over 100,000 times the other. That a design within those limits is accepted is only tested.
+
+The rest of what's printed is only tested: the lines that give the sums, a table's columns and headings, the order and numbering of the bands, the line above a band on hand, the drawing of the preview, and what a conflict, an offer or a refusal says.
 
 **Checked on every run**, so that the program stops and prints no answer if one is wrong:
-- Every alignment holds along the whole cloth, at the cutting marks, and at least once both of the blocks that meet are in view: half of each is on the cloth, or it fills half of the cloth. It's proved that no plan skips this check, and that the check accepts exactly that.
-- The cloth begins as your `top` line says: one hem past the mark of that strip's piece lies the point that you named, of a block with that name. It's proved that no plan skips this check, and that the check accepts exactly that.
-- Each strip has exactly one piece, from its own pattern, and at the mark where its alignments were checked. It's proved that no plan skips this check either.
-- The plan has each of your bands once, as you described it. No piece overlaps a flaw or runs off its band, and no new band is longer than your warp. It's proved that no plan skips these checks.
-- An offered change names only adjustable blocks, within their ranges, and gives a plan that passes the checks above. It's proved that no offer skips making that plan.
+- Every alignment holds along the whole cloth, at the cutting marks, though near an end the block that's met may lie beyond the edge. At least once, both of the blocks that meet are in view: half of each is on the cloth, or it fills half of the cloth.
+- The cloth begins as your `top` line says: on that strip, the point that you named is exactly at the top edge, with the hem above it.
+- Each strip has exactly one piece, from its own pattern, and at the mark where its alignments were checked.
+- The plan has each of your bands once, as you described it. No piece overlaps a flaw or runs off its band, and no new band is longer than your warp.
+- An offered change alters only adjustable blocks, within their ranges, and none in a pattern that you have on hand. It gives a plan that passes the checks above.
+
+It's proved that no plan or offer skips these checks. The checks themselves are proved to let no fault through, except those of your bands, flaws and warp, which are only tested.
 
 **Only tested**, against a slow model that tries everything on small designs:
 - A conflict is reported only if there's no way to cut that begins as you asked, and names no alignment or `top` line needlessly. Designs of up to 12 strips that are known to be workable are tried too.
