@@ -111,3 +111,11 @@ test "refining finds the best plan that begins as she asked, for small cloths" {
   made = plan.make(design) else return
   if not made.is_least { expect least_cost(design) == cost_of(made) }
 }
+
+test "the one band that 18 stairs ask for is enough once it's woven" {
+  file = "length 180\nhem 2\npattern p\nblock a 8\nblock b 13\nstrips {"p ".repeat(18)}\n"
+    + "align p a with p a offset 8\n"
+  expect cost_of(planned(reader.read_design(file), full_effort)) == (1, 331_500_000, 0)
+  expect cost_of(planned(reader.read_design("{file}have p 3315"), full_effort))
+    == (0, 0, 331_500_000)
+}
