@@ -1,7 +1,7 @@
 # Notes
 
 ## Open questions
-None.
+- Should `have` accept a fifth decimal place? The middle of a finely measured block can make a band 123.03125 long. Typed as printed, that's refused like any number with five places, so for rule 14 she has to round it up.
 
 ## What must always hold
 1. Every alignment that I asked for holds from the top of the cloth to the bottom, at the printed marks, whichever bands the pieces come from, and never by leaving either of its blocks off the cloth.
@@ -17,6 +17,7 @@ None.
 11. My plan is never worse than it would be without my `have` lines.
 12. Whenever I'm given cutting marks, the cloth that I sew from them begins exactly as my `top` line says.
 13. When I'm told that no way to cut is better, none that begins as I asked is.
+14. If I weave the bands that a design with no `have` line asks for, and type them in, I'm told to weave nothing more. If I weave only some, my plan is no worse, in new bands and then in weaving, than weaving the rest. They may be longer, and in any order.
 
 ## Other rules
 - An alignment goes one way. "A with B" means that every A meets a B, and there may be other Bs between them. To have both ways, she writes both.

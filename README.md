@@ -129,6 +129,8 @@ The best plan has the fewest new bands in all, then the least weaving, and then 
 
 Many other designs get it too. For the rest you're told "This is the best way found. Not every way was tried." That takes a few seconds for an ordinary cloth of 24 strips, and the plan is never worse than it would be without your `have` lines.
 
+You can weave a plan's bands and then type them in. Take any design with no `have` line, and add some or all of its plan's bands as `have` lines, in any order, each that long or longer, with no `from` or flaw. Your new plan is no worse, in new bands and then in weaving, than weaving the remaining ones. So with all of them you weave nothing more. If a band's length has five decimal places, round it up to four.
+
 ## When a change is offered
 
 A pattern with a `have` line can't change, so its blocks count as not adjustable. Lengths that would make your warp too short don't settle a conflict. "You would then weave" counts only new bands.
@@ -178,4 +180,4 @@ It's proved that no plan or offer skips these checks. The checks themselves are 
 - Cutting by the page gives the cloth that was asked for, its sums are right, and the preview shows that cloth. How tall the preview draws a block is tried on one design.
 - A conflict's lines say what was asked for, and making the change as it's printed settles it.
 
-**Only tested**, by planning generated designs both ways: a plan is never worse than without its `have` lines.
+**Only tested**, by planning generated designs both ways: a plan is never worse than without its `have` lines, and once some of a plan's bands are on hand, no worse than weaving the rest.

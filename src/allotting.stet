@@ -10,6 +10,7 @@ import ./filling
 import ./layout { Beam, Candidate }
 import ./packing
 import ./refining { Refiner }
+import ./reusing
 import ./solver { Seam }
 import ./supply { Allotment, Sharing, Supply, supplies_of }
 import ./ties { Ties }
@@ -21,7 +22,7 @@ pub data Choice { allotment: Allotment, is_best: Bool }
 pub const full_effort = 20_000_000
 
 // What doesn't depend on the bands.
-type Search { ties: Ties, beam: Beam, effort: Int }
+type Search { seams: [Seam], ties: Ties, beam: Beam, effort: Int }
 
 pub fn choose(design: Design, seams: [Seam], effort: Int) -> Choice {
   ties = Ties.new(design, seams)
@@ -29,7 +30,7 @@ pub fn choose(design: Design, seams: [Seam], effort: Int) -> Choice {
   // If there's just one way, the candidates only divide up the first strip's starts.
   may_be_promised = ties.are_one_way() and design.strips.size <= 24
   width = if may_be_promised { Int.max_value() } else { layout.beam_width(seams) }
-  Search { ties, beam: layout.search(design, seams, width), effort }.choose(design)
+  Search { seams, ties, beam: layout.search(design, seams, width), effort }.choose(design)
 }
 
 fn Search.choose(self, design: Design) -> Choice {
@@ -44,9 +45,9 @@ fn Search.choose(self, design: Design) -> Choice {
   }
 
   filled = layouts.map(starts => allot(design, supplies, starts, filling.fill))
-  var found: List<Allotment> = [@refined(design, supplies, filled)]
-  if not design.on_hand.is_empty() { found.push(@with_none_on_hand(design, supplies)) }
-  Choice { allotment: cheapest(found), is_best: false }
+  var allotment = @refined(design, supplies, filled)
+  if not design.on_hand.is_empty() { allotment = @or_earlier_plan(design, supplies, allotment) }
+  Choice { allotment, is_best: false }
 }
 
 // Whether README.md promises the best plan, in which case the effort has no limit.
@@ -106,9 +107,32 @@ fn cheapest(allotments: [Allotment]) -> Allotment {
   allotments.min_by(each => each.sharing.cost) else panic("the solver allows some starts")
 }
 
-// The plan that she'd get without her `have` lines, which the search has to match at least.
-fn Search.with_none_on_hand(self, design: Design, supplies: [Supply]) -> Allotment {
-  var allotment = @choose(Design { ..design, on_hand: [] }).allotment
+// What was found has to match the plan that she'd get without her `have` lines, both as it stands
+// and with her bands in place of its new ones, since she may have woven them for that very plan.
+fn Search.or_earlier_plan(
+  self,
+  design: Design,
+  supplies: [Supply],
+  take found: Allotment,
+) -> Allotment {
+  bare = Design { ..design, on_hand: [] }
+  searched = after_those_on_hand(design, supplies, @choose(bare).allotment)
+
+  // With no warp either, her plan wouldn't come from this search, and may be better or worse.
+  earlier = if bare.has_one_band_each() {
+    starts = layout.choose(bare, @seams, layout.beam_width(@seams)).starts
+    after_those_on_hand(design, supplies, allot(bare, supplies_of(bare), starts, filling.fill))
+  } else {
+    searched
+  }
+
+  best = cheapest([found, searched, earlier])
+  reused = reusing.reuse(design, supplies, earlier)
+  if reused.sharing.cost.weaving() < best.sharing.cost.weaving() { reused } else { best }
+}
+
+// Renumbers the bands of an allotment that was made with none on hand.
+fn after_those_on_hand(design: Design, supplies: [Supply], take allotment: Allotment) -> Allotment {
   for edit pick in allotment.sharing.picks {
     pick.band += supplies[design.strips[pick.strip]].on_hand.size
   }

@@ -15,6 +15,8 @@ pub fn Cost.plus(self, other: Cost) -> Cost {
   }
 }
 
+pub fn Cost.weaving(self) -> (Int, Int) { (@new_bands, @woven) }
+
 // Bands are counted from 0: first those on hand, and then any number of new ones.
 pub data Supply { on_hand: List<Stock>, to_weave: Stock }
 
