@@ -203,16 +203,17 @@ fn eight_blocks(name: Str, pairs: [(Int, Int)]) -> Text {
   text
 }
 
-fn advice_for_eight(p: [(Int, Int)], q: [(Int, Int)], strips: Str) -> Text {
-  text = "length 360\nhem 2\n{eight_blocks("p", p)}{eight_blocks("q", q)}strips {strips}\n"
-    + "align p babadua middle with q plain middle"
-  advise(reader.read_design(text), trial_limit: 1_000)
+fn file_for_eight(p: [(Int, Int)], q: [(Int, Int)], strips: Str) -> Text {
+  "length 360\nhem 2\n{eight_blocks("p", p)}{eight_blocks("q", q)}strips {strips}\n"
+    + "align p babadua middle with q plain middle\n"
 }
+
+fn advice_for(file: Str) -> Text { advise(reader.read_design(file), trial_limit: 1_000) }
 
 test "a change is offered though it needs all eight adjustable blocks" {
   p = [(8, 4), (7, 6), (4, 4), (5, 9)]
   q = [(8, 7), (9, 6), (6, 4), (6, 7)]
-  expect advice_for_eight(p, q, "p q") == """
+  expect advice_for(file_for_eight(p, q, "p q")) == """
     To make every alignment hold, change:
       line 5: plain in pattern p, from 4 to 6 cm
       line 7: plain in pattern p, from 6 to 4 cm
@@ -230,7 +231,7 @@ test "a change is offered though it needs all eight adjustable blocks" {
 test "a change is offered though it needs all eight adjustable blocks, and halves" {
   p = [(9, 4), (4, 9), (6, 5), (5, 5)]
   q = [(9, 4), (9, 9), (8, 4), (8, 7)]
-  expect advice_for_eight(p, q, "p q p q") == """
+  expect advice_for(file_for_eight(p, q, "p q p q")) == """
     To make every alignment hold, change:
       line 5: plain in pattern p, from 4 to 6 cm
       line 7: plain in pattern p, from 9 to 8.5 cm
@@ -396,4 +397,9 @@ test "a length that the warp is too short for isn't offered" {
     align 2 a with 1 a
     """)
   expect advise(design).contains(advised)
+}
+
+test "a finely measured pattern that's on no strip doesn't take the offer away" {
+  file = file_for_eight([(8, 4), (7, 6), (4, 4), (5, 9)], [(8, 7), (9, 6), (6, 4), (6, 7)], "p q")
+  expect advice_for("{file}pattern spare\nblock x 10.1") == advice_for(file)
 }
