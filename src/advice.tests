@@ -1,5 +1,5 @@
 import random
-import ./design { Leeway, Point }
+import ./design { Block, Leeway, Pattern, Point }
 import ./model
 import ./page { Page, measured }
 import ./reader
@@ -402,4 +402,33 @@ test "a length that the warp is too short for isn't offered" {
 test "a finely measured pattern that's on no strip doesn't take the offer away" {
   file = file_for_eight([(8, 4), (7, 6), (4, 4), (5, 9)], [(8, 7), (9, 6), (6, 4), (6, 7)], "p q")
   expect advice_for("{file}pattern spare\nblock x 10.1") == advice_for(file)
+}
+
+// Adds a pattern that's on no strip, anywhere among the others, with any measures and ranges.
+fn with_spare(take design: Design, edit rng: random.Rng) -> Design {
+  blocks = List.filled_by(rng.between(1, 10), _ => {
+    step = [10, 10_000, 50_000][rng.below(3)]
+    length = step * rng.between(1, 200)
+    leeway = Leeway { shortest: step, longest: length + step * rng.below(3_000) }
+    Block { name: "a", length, leeway: if rng.chance(0.5) { leeway } else { none } }
+  })
+
+  at = rng.below(design.patterns.size + 1)
+  design.patterns.insert(at, Pattern { name: "spare", blocks })
+  for edit pattern in design.strips {
+    if pattern >= at { pattern += 1 }
+  }
+
+  design
+}
+
+test "a pattern that's on no strip makes no difference to the search" (seed: u64) {
+  var rng = random.new(seed)
+  for _ in 0..5 {
+    design = weaver.life_size(model.small_design(edit rng), edit rng)
+    has_search = plan.make(design) is none and design.patterns.any(each => each.is_adjustable())
+    if has_search {
+      expect advise(with_spare(design, edit rng), 12) == advise(design, 12)
+    }
+  }
 }
