@@ -36,6 +36,7 @@
 - An adjustable block is changed only to settle a conflict, and never just to save weaving. A change is only offered, with no cutting marks until she makes it.
 - Lengths that would be refused, for their repeats or for making the warp too short, don't count as a change that settles a conflict.
 - The ranges of a pattern that's already woven are ignored altogether, even in choosing the steps below. Such patterns are named in the order of their `pattern` lines, whether or not they have a part in the conflict.
+- A pattern that's on no strip has no part in the search for a change, or in its steps. If only such a pattern has an adjustable block, she's told that no change settles the conflict, and not that no block is adjustable.
 - Each `block` line is adjusted separately, even if another has the same name.
 - New lengths are first tried in steps of the largest length that divides 0.5 and every block length, range end and offset. So a range that ends in 12.1 gives steps of 0.1. If no change in those steps works, they're halved for as long as four decimal places allow, and last of all they're 0.0001.
 - If changing one block is enough in the steps that are being tried, the smallest such change is offered. Otherwise several blocks change, and each of those changes is needed, but they may not be the fewest.

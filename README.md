@@ -133,7 +133,7 @@ You can weave a plan's bands and then type them in. Take any design with no `hav
 
 ## When a change is offered
 
-A pattern with a `have` line can't change, so its blocks count as not adjustable. Lengths that would make your warp too short don't settle a conflict. "You would then weave" counts only new bands.
+A pattern with a `have` line can't change, so its blocks count as not adjustable. A pattern that's on no strip has no part in the search, or in the bounds below. Lengths that would make your warp too short don't settle a conflict. "You would then weave" counts only new bands.
 
 If a change in steps of 0.5 settles your conflict, you're offered one, at least for every design with:
 - two patterns of up to eight blocks each, on up to 24 alternating strips, and one `align` line that names both patterns;

@@ -115,6 +115,9 @@ pub fn Alignment.leads_from_left(self) -> Bool { @leader.strip < @partner.strip 
 
 pub fn Design.pattern_of(self, strip: Size) -> read Pattern { @patterns[@strips[strip]] }
 
+// The patterns that are on some strip, in order. The others are *spare*.
+pub fn Design.patterns_in_use(self) -> List<Size> { Set.of(@strips).keys().sorted() }
+
 // How many times its partner's repeat a leader's may be. The solver lists each way that they can
 // meet, and would run out of memory.
 pub const max_ratio = 100_000

@@ -34,7 +34,7 @@ pub fn propose(design: Design, blocks: [Change], step: Length) -> Remedy {
 }
 
 fn woven(design: Design) -> List<Pattern> {
-  Set.of(design.strips).map(index => design.patterns[index])
+  design.patterns_in_use().map(index => design.patterns[index])
 }
 
 // Whether README.md promises an offer, in which case a slow machine is no reason to give up.

@@ -16,12 +16,23 @@ import ./solver { Impasse }
 // The combinations grow exponentially with the adjustable blocks. This many take about a second.
 pub const max_trials = 200_000
 
+// All of the design that the search may see. It has no spare patterns, so the rest are renumbered.
+fn cloth_of(design: Design) -> Design {
+  in_use = design.patterns_in_use()
+  Design {
+    ..design,
+    patterns: in_use.map(pattern => design.patterns[pattern]),
+    strips: design.strips.map(pattern => in_use.partition_point(each => each < pattern)),
+    on_hand: [],
+  }
+}
+
 // The steps to try lengths in, coarsest first, since a round length is easier to weave. Half of a
 // repeat or the middle of a block may need a finer one, and the last leaves out no length at all.
 pub fn steps_for(design: Design) -> List<Length> {
   claim result.last() == finest_typed
 
-  var steps = List<Length>(), step = coarsest_step(design)
+  var steps = List<Length>(), step = coarsest_step(cloth_of(design))
   while step > finest_typed and step % finest_typed == 0 {
     steps.push(step)
     step /= 2
@@ -53,7 +64,7 @@ pub fn settle(design: Design, step: Length, trial_limit: Int) -> Remedy {
   claim if result is :settled(found) and settles(design, found) returns is_settled { is_settled }
 
   if has_rigid_conflict(design) { return :impossible }
-  for method in methods(design, step) {
+  for method in methods(cloth_of(design), step) {
     remedy = attempt(method, design, step, trial_limit)
     if remedy is not :gave_up { return remedy }
   }
@@ -81,7 +92,15 @@ fn methods(design: Design, step: Length) -> [Method; 4] {
 pub fn attempt(method: Method, design: Design, step: Length, trial_limit: Int) -> Remedy {
   claim if result is :settled(found) and settles(design, found) returns is_settled { is_settled }
 
-  proposal: Remedy = match method {
+  proposal = propose(method, cloth_of(design), step, trial_limit)
+  :settled(renumbered) = proposal else return proposal
+  in_use = design.patterns_in_use()
+  proposed = renumbered.map(change => Change { ..change, pattern: in_use[change.pattern] })
+  if settles(design, proposed) { :settled(without_needless(design, proposed)) } else { :gave_up }
+}
+
+fn propose(method: Method, design: Design, step: Length, trial_limit: Int) -> Remedy {
+  match method {
     :search => search(design, step, Budget.new(trial_limit))
     :one_block => {
       unchanged = first_trial(design) else return :settled([])
@@ -91,9 +110,6 @@ pub fn attempt(method: Method, design: Design, step: Length, trial_limit: Int) -
       :settled(fitting.propose(design, step, Budget.new(trial_limit)) else return :gave_up)
     :matching => matching.propose(design, step)
   }
-
-  :settled(proposed) = proposal else return proposal
-  if settles(design, proposed) { :settled(without_needless(design, proposed)) } else { :gave_up }
 }
 
 pub fn settles(design: Design, proposed: [Change]) -> Bool {
