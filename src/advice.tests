@@ -432,3 +432,9 @@ test "a pattern that's on no strip makes no difference to the search" (seed: u64
     }
   }
 }
+
+test "widening two ranges doesn't take the offer away" {
+  file =
+    file_for_eight([(9, 4), (4, 9), (6, 5), (5, 5)], [(9, 4), (9, 9), (8, 4), (8, 7)], "p q p q")
+  expect advice_for(file.replace("7 to 11", "7 to 12")) == advice_for(file)
+}
