@@ -264,9 +264,16 @@ fn mismeasured(edit rng: random.Rng, right: Int) -> Text {
   "block plain {halves(typed)} adjustable {halves(shortest)} to {halves(shortest + 8)}\n"
 }
 
-test "two patterns of eight blocks that once lined up can be made to again" (seed: u64) {
-  var rng = random.new(seed)
+// The same for a range of any width, with a length that's up to 4 out.
+fn loosely_mismeasured(edit rng: random.Rng, right: Int) -> Text {
+  typed = rng.between(max(right - 8, 1), right + 8)
+  shortest = rng.between(1, min(typed, right))
+  longest = max(typed, right) + rng.below(if rng.chance(0.9) { 20 } else { 300 })
+  "block plain {halves(typed)} adjustable {halves(shortest)} to {halves(longest)}\n"
+}
 
+// Two patterns of eight blocks that would line up if their plain blocks were typed rightly.
+fn once_lined_up(edit rng: random.Rng, type_plain: fn(edit random.Rng, Int) -> Text) -> Design {
   // These are in halves. Each of q's babadua takes up what's left between two meetings.
   babadua = List.filled_by(4, _ => 2 * rng.between(4, 9))
   plain = List.filled_by(4, _ => rng.between(8, 18))
@@ -277,15 +284,28 @@ test "two patterns of eight blocks that once lined up can be made to again" (see
     next = (index + 1) % 4
     apart = plain[index] + (babadua[index] * (2 - leader) + babadua[next] * leader) / 2
     left = apart - (met[index] * (2 - partner) + met[next] * partner) / 2
-    p.add("block babadua {halves(babadua[index])}\n{mismeasured(edit rng, plain[index])}")
-    q.add("{mismeasured(edit rng, met[index])}block babadua {halves(left)}\n")
+    p.add("block babadua {halves(babadua[index])}\n{type_plain(edit rng, plain[index])}")
+    q.add("{type_plain(edit rng, met[index])}block babadua {halves(left)}\n")
   }
 
   text = "length {halves(rng.between(40, 800))}\nhem 2\n{p}{q}"
     + "strips {"p q ".repeat(rng.between(1, 12))}\n"
     + "align p babadua {Point.all[leader].name} with q plain {Point.all[partner].name}"
     + " offset {halves(rng.between(-10, 10))}"
-  design = reader.read_design(text)
+  reader.read_design(text)
+}
+
+test "two patterns of eight blocks that once lined up can be made to again" (seed: u64) {
+  var rng = random.new(seed)
+  design = once_lined_up(edit rng, mismeasured)
+  if plan.make(design) is none { expect_working_offer(design, 20) }
+}
+
+test "two patterns that are at most 4 out in each block get an offer, whatever their ranges" (
+  seed: u64,
+) {
+  var rng = random.new(seed)
+  design = once_lined_up(edit rng, loosely_mismeasured)
   if plan.make(design) is none { expect_working_offer(design, 20) }
 }
 
