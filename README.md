@@ -135,9 +135,9 @@ You can weave a plan's bands and then type them in. Take any design with no `hav
 
 A pattern with a `have` line can't change, so its blocks count as not adjustable. A pattern that's on no strip has no part in the search, or in the bounds below. Lengths that would make your warp too short don't settle a conflict. "You would then weave" counts only new bands.
 
-If a change in steps of 0.5 settles your conflict, you're offered one, at least for every design with:
+If a change in steps of 0.5, altering no block by more than 4, settles your conflict, you're offered one, at least for every design with:
 - two patterns of up to eight blocks each, on up to 24 alternating strips, and one `align` line that names both patterns;
-- up to four adjustable blocks in each pattern, with ranges up to 4 wide;
+- up to four adjustable blocks in each pattern, with ranges of any width;
 - only multiples of 0.5, repeats up to 100, and a cloth up to 400 long.
 
 If giving one block any length that you could type is enough, you're offered a change, however finely you measured. That holds at least for up to 24 strips, with patterns of up to eight blocks, each between 1 and 100 long, and ranges whose widths total at most 100.

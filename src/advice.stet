@@ -1,7 +1,7 @@
 // Words the search for a remedy for the weaver.
 import ./changes { Change }
 import ./design { Design }
-import ./lengths { Length, shown }
+import ./lengths { Length, half_unit, shown }
 import ./plan
 import ./repair
 
@@ -36,6 +36,12 @@ fn suggest(design: Design, trial_limit: Int) -> Text {
         // Finer steps give even more combinations, but one block can still be tried in them.
         for finer in steps[index + 1..] {
           remedy = repair.attempt(:one_block, design, finer, trial_limit)
+          if remedy is :settled(found) { return offer(design, found) }
+        }
+
+        // Any step that was ruled out has ruled out halves too.
+        if ruled_out is none {
+          remedy = repair.attempt(:nearby, design, half_unit, trial_limit)
           if remedy is :settled(found) { return offer(design, found) }
         }
 

@@ -6,6 +6,7 @@
 type Typed = Decimal(4)
 
 pub const ticks_per_unit = 100_000
+pub const half_unit = ticks_per_unit / 2
 
 // The least that two lengths can differ by, as she types them.
 pub const finest_typed = 10

@@ -7,15 +7,15 @@
 // the leader after that, until the cloth is filled or nothing is left. A `top` line then has to be
 // met by that pair of neighbors, on the side that has its strip's pattern.
 import ./changes { Change, Remedy }
-import ./design { Alignment, Block, Design, Place }
+import ./design { Alignment, Block, Design, Leeway, Pattern, Place }
 import ./lengths { Length }
 import ./places { Marked, MarkedBlock, both_in_view, marked }
 import ./spans { Span }
 
-// These limit the work, so that it needs no deadline. They allow for eight named blocks of which
-// four have nine lengths each, and for a cloth of 400 that has a leader every 0.5.
-const max_lengths = 9
-const max_anchors = 8 * max_lengths.pow(4)
+// These limit the work, so that it needs no deadline. The last allows for a cloth of 400 that has a
+// leader every 0.5.
+const max_blocks = 8
+const max_adjustable = 4
 const max_leaders_on_cloth = 800
 
 // A pattern with one choice of lengths. `top` has its blocks that a `top` line names.
@@ -33,17 +33,47 @@ type Anchor { variant: Size, block: Size }
 
 type Matcher { leading: List<Variant>, following: List<Variant>, offset: Int, cloth_length: Int }
 
+// For ranges of any width, tries the lengths within four steps of her own, and then within eight.
+pub fn propose_nearby(design: Design, step: Length) -> List<Change>? {
+  if not design.patterns.all(is_small) { return none }
+  for reach in [4, 8] {
+    remedy = propose(within_reach(copy design, reach * step), step, max_lengths: 2 * reach + 1)
+    if remedy is :settled(found) { return found }
+  }
+
+  none
+}
+
+fn is_small(pattern: Pattern) -> Bool {
+  pattern.blocks.size <= max_blocks
+    and pattern.blocks.count(block => block.leeway is not none) <= max_adjustable
+}
+
+fn within_reach(take design: Design, reach: Int) -> Design {
+  for edit pattern in design.patterns {
+    for edit block in pattern.blocks {
+      block.leeway = block.leeway.map(leeway => Leeway {
+        shortest: max(leeway.shortest, block.length - reach),
+        longest: min(leeway.longest, block.length + reach),
+      })
+    }
+  }
+
+  design
+}
+
 // Gives up at once on a design of another kind, or one that's too large.
-pub fn propose(design: Design, step: Length) -> Remedy {
+pub fn propose(design: Design, step: Length, max_lengths: Int = 9) -> Remedy {
   alignment = sole_alignment(design) else return :gave_up
-  if not is_small_enough(design, alignment, step) { return :gave_up }
-  matcher = Matcher {
+  if not is_small_enough(design, alignment, step, max_lengths) { return :gave_up }
+  var matcher = Matcher {
     leading: variants(design, alignment.leader, step),
     following: variants(design, alignment.partner, step),
     offset: alignment.offset,
     cloth_length: design.length,
   }
 
+  matcher.drop_unseen()
   found =
     matcher.extend(anchors(matcher.leading), anchors(matcher.following), 1) else return :impossible
   :settled(found.sorted_by(change => (change.pattern, change.block)))
@@ -73,7 +103,8 @@ fn top_on(design: Design, side: Place) -> Place? {
   if is_aligned and design.strips[place.strip] == design.strips[side.strip] { place } else { none }
 }
 
-fn is_small_enough(design: Design, alignment: Alignment, step: Length) -> Bool {
+fn is_small_enough(design: Design, alignment: Alignment, step: Length, max_lengths: Int) -> Bool {
+  max_anchors = max_blocks * max_lengths.pow(max_adjustable)
   for place in [alignment.leader, alignment.partner] {
     var count: Int = marked(design, place).blocks.size
     if top_on(design, place) is some(top) { count = max(count, marked(design, top).blocks.size) }
@@ -131,6 +162,32 @@ fn anchors(all: [Variant]) -> List<Anchor> {
   found
 }
 
+// Drops the variants that can't have a meeting in view, whichever they're paired with. Each would
+// otherwise be followed all the way down the cloth before that was noticed.
+fn Matcher.drop_unseen(edit self) {
+  (offset, cloth_length) = (@offset, @cloth_length)
+  partners = one_of_each_length(@following)
+  @leading.retain(variant => variant.may_be_seen_with(partners, offset, cloth_length))
+  leaders = one_of_each_length(@leading)
+  @following.retain(variant => variant.may_be_seen_with(leaders, -offset, cloth_length))
+}
+
+fn one_of_each_length(all: [Variant]) -> List<MarkedBlock> {
+  Map.of(all.flat_map(variant => variant.marked.blocks), block => (block.length, block)).values()
+}
+
+// Whether a marked block can be in view together with one of these that's `offset` below it.
+fn Variant.may_be_seen_with(self, others: [MarkedBlock], offset: Int, cloth_length: Int) -> Bool {
+  for index, block in @marked.blocks {
+    for other in others {
+      tops = both_in_view(block, other, offset, cloth_length) else continue
+      if @may_begin(index, tops.shifted(-block.point)) { return true }
+    }
+  }
+
+  false
+}
+
 // The `met` leaders from each of these anchors on are spaced alike, and all have partners beside
 // any of the `partners`. Returns the changes for some pair that lines up along the whole cloth.
 fn Matcher.extend(self, leaders: [Anchor], partners: [Anchor], met: Int) -> List<Change>? {
@@ -139,12 +196,26 @@ fn Matcher.extend(self, leaders: [Anchor], partners: [Anchor], met: Int) -> List
 
   // Once the cloth could begin below the anchor, the next anchor takes over.
   unfinished = leaders.filter(anchor => @lowest_top(anchor, met) < @leader(anchor, 0).ends())
-  for distance, alike in unfinished.group_by(anchor => @distance(anchor, met)) {
-    meeting = partners.filter(anchor => @partner(anchor, distance) is not none)
-    if @extend(alike, meeting, met + 1) is some(found) { return found }
+  groups = unfinished.group_by(anchor => @distance(anchor, met))
+  meeting = @meeting_at(groups.keys(), partners)
+  for index, alike in groups.values() {
+    if @extend(alike, meeting[index], met + 1) is some(found) { return found }
   }
 
   none
+}
+
+// For each distance, those of the anchors that have a partner that far below. Each anchor is taken
+// just once, since fetching its variant is the slow part.
+fn Matcher.meeting_at(self, distances: [Int], partners: [Anchor]) -> List<List<Anchor>> {
+  var meeting = distances.map(_ => List<Anchor>())
+  for anchor in partners {
+    for index, distance in distances {
+      if @partner(anchor, distance) is not none { meeting[index].push(anchor) }
+    }
+  }
+
+  meeting
 }
 
 // Looks for a cloth that shows no leaders but those that are met, and has one meeting in view.

@@ -8,7 +8,7 @@ import ./budget { Budget }
 import ./changes { Change, Remedy }
 import ./design { Design }
 import ./fitting
-import ./lengths { Length, finest_typed }
+import ./lengths { Length, finest_typed, half_unit }
 import ./matching
 import ./one_block
 import ./solver { Impasse }
@@ -43,7 +43,7 @@ pub fn steps_for(design: Design) -> List<Length> {
 
 // Half a unit, or as finely as the weaver measured her blocks.
 fn coarsest_step(design: Design) -> Length {
-  var step = lengths.ticks_per_unit / 2
+  var step = half_unit
   for alignment in design.alignments { step = step.gcd(alignment.offset) }
   for pattern in design.patterns {
     for block in pattern.blocks {
@@ -72,7 +72,7 @@ pub fn settle(design: Design, step: Length, trial_limit: Int) -> Remedy {
   :gave_up
 }
 
-pub type Method = search | one_block | fitting | matching
+pub type Method = search | one_block | fitting | matching | nearby
 
 // Changing few blocks is better advice, so those methods go first. They agree on the smallest
 // change to one block, which the search finds sooner unless there are many lengths to try.
@@ -109,6 +109,7 @@ fn propose(method: Method, design: Design, step: Length, trial_limit: Int) -> Re
     :fitting =>
       :settled(fitting.propose(design, step, Budget.new(trial_limit)) else return :gave_up)
     :matching => matching.propose(design, step)
+    :nearby => :settled(matching.propose_nearby(design, step) else return :gave_up)
   }
 }
 

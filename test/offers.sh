@@ -69,3 +69,11 @@ done
   printf 'pattern q\nblock a 100\nblock b 100\n'
   alternating_strips
 } | expect_offer 'b in pattern p, from 1 to 96.6667 cm'
+
+# The ranges are wide, and each plain block is 4 too long or too short.
+{
+  printf 'length 400\nhem 2\nalign p babadua middle with q plain middle\n'
+  eight_blocks p 8 10 7 8 4 2 5 11
+  eight_blocks q 8 1 9 8 6 7 6 2
+  alternating_strips
+} | sed 's/adjustable .*/adjustable 0.5 to 20/' | expect_offer 'To make every alignment hold, change:'

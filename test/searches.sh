@@ -67,6 +67,16 @@ align 2 b with 3 b offset 0.0001
 END
 wide_ranges=$!
 
+# Millions of pairs of lengths line up all the way down, but too far apart for the cloth to show it.
+{
+  printf 'length 400\nstrips p q\nalign p a with q a offset 500\n'
+  for name in p q; do
+    echo "pattern $name"
+    for _ in 1 2 3 4; do printf 'block a 0.5\nblock a 4.5 adjustable 0.5 to 8.5\n'; done
+  done
+} | expect_answer never_in_view &
+never_in_view=$!
+
 failed=0
-for job in $many_blocks $unequal_repeats $wide_ranges; do wait "$job" || failed=1; done
+for job in $many_blocks $unequal_repeats $wide_ranges $never_in_view; do wait "$job" || failed=1; done
 exit $failed
