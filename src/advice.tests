@@ -458,3 +458,29 @@ test "widening two ranges doesn't take the offer away" {
     file_for_eight([(9, 4), (4, 9), (6, 5), (5, 5)], [(9, 4), (9, 9), (8, 4), (8, 7)], "p q p q")
   expect advice_for(file.replace("7 to 11", "7 to 12")) == advice_for(file)
 }
+
+test "three patterns get an offer, though it needs all twelve adjustable blocks" {
+  file = "length 360\nhem 2\n"
+    + eight_blocks("p", [(8, 4), (7, 6), (4, 4), (5, 9)])
+    + eight_blocks("q", [(8, 7), (9, 6), (6, 4), (6, 7)])
+    + eight_blocks("r", [(5, 8), (4, 6), (4, 7), (7, 7)])
+    + "strips p q r\nalign p babadua middle with q plain middle\n"
+    + "align r babadua middle with q plain middle\n"
+  expect advice_for(file) == """
+    To make every alignment hold, change:
+      line 5: plain in pattern p, from 4 to 6 cm
+      line 7: plain in pattern p, from 6 to 4 cm
+      line 9: plain in pattern p, from 4 to 6 cm
+      line 11: plain in pattern p, from 9 to 7 cm
+      line 14: plain in pattern q, from 7 to 5 cm
+      line 16: plain in pattern q, from 6 to 4 cm
+      line 18: plain in pattern q, from 4 to 3 cm
+      line 20: plain in pattern q, from 7 to 6 cm
+      line 23: plain in pattern r, from 8 to 9 cm
+      line 25: plain in pattern r, from 6 to 5.5 cm
+      line 27: plain in pattern r, from 7 to 5 cm
+      line 29: plain in pattern r, from 7 to 7.5 cm
+    You would then weave 1101.5 cm. Edit the design and run it again for the cutting marks.
+
+    """
+}
