@@ -3,6 +3,7 @@ import ./design { Block, Leeway, Pattern, Point }
 import ./model
 import ./page { Page, measured }
 import ./reader
+import ./solver
 import ./weaver
 
 // Gold repeats every 45 cm, and green every 22.
@@ -483,4 +484,42 @@ test "three patterns get an offer, though it needs all twelve adjustable blocks"
     You would then weave 1101.5 cm. Edit the design and run it again for the cutting marks.
 
     """
+}
+
+// A pattern whose babadua would have this point so many halves apart, if it were typed rightly.
+fn spaced_pattern(edit rng: random.Rng, name: Str, gaps: [Int], point: Int) -> Text {
+  babadua = gaps.map(_ => 2 * rng.between(1, 5))
+  var text = "pattern {name}\n"
+  for index, gap in gaps {
+    plain = gap - (babadua[index] * (2 - point) + babadua[(index + 1) % gaps.size] * point) / 2
+    text.add("block babadua {halves(babadua[index])}\n{mismeasured(edit rng, plain)}")
+  }
+
+  text
+}
+
+test "three patterns that once lined up can be made to again" (seed: u64) {
+  var rng = random.new(seed)
+
+  // Each pattern has the same gaps, but perhaps several times over, and begins at any of them.
+  gaps = List.filled_by([1, 2, 3, 4, 4][rng.below(5)], _ => rng.between(11, 32))
+  var file = "length 400\nhem 2\n", sides = List<Text>()
+  for name in ["p", "q", "r"] {
+    (count, first, point) = (gaps.size * rng.between(1, 4 / gaps.size), rng.below(4), rng.below(3))
+    own = List.filled_by(count, index => gaps[(first + index) % gaps.size])
+    file.add(spaced_pattern(edit rng, name, own, point))
+    sides.push("{name} babadua {Point.all[point].name}")
+  }
+
+  for other in [0, 2] {
+    (leader, partner) = if rng.chance(0.5) { (other, 1) } else { (1, other) }
+    file.add("align {sides[leader]} with {sides[partner]} offset {halves(rng.between(-11, 11))}\n")
+  }
+
+  var strips = List.filled_by(rng.below(21), _ => "{["p", "q", "r"][rng.below(3)]}")
+  for pair in ["p q", "q r"] { strips.insert(rng.below(strips.size + 1), pair) }
+  file.add("strips {strips.join(" ")}\n")
+  if rng.chance(0.3) { file.add("top {rng.between(1, 4)} plain middle\n") }
+  design = reader.read_design(file)
+  if solver.solve(design) is :stuck(_) { expect_working_offer(design, 20) }
 }
