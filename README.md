@@ -140,9 +140,15 @@ If a change in steps of 0.5, altering no block by more than 4, settles your conf
 - up to four adjustable blocks in each pattern, with ranges of any width;
 - only multiples of 0.5, repeats up to 100, and a cloth up to 400 long.
 
+The same goes for three patterns, on up to 24 strips in any order, with:
+- two `align` lines, which name patterns and join one pattern to each of the others;
+- ranges up to 4 wide, and no name on more than four blocks of a pattern;
+- a cloth at least five times the longest repeat that the ranges allow, and no offset longer than that repeat;
+- the same bounds as for two on blocks, adjustable blocks, multiples of 0.5, repeats and length.
+
 If giving one block any length that you could type is enough, you're offered a change, however finely you measured. That holds at least for up to 24 strips, with patterns of up to eight blocks, each between 1 and 100 long, and ranges whose widths total at most 100.
 
-Neither promise depends on how fast your machine is. The search usually takes a few seconds at most. Where neither applies it may give up, typically after 10 to 30 seconds, and says so.
+None of these promises depends on how fast your machine is. The search usually takes a few seconds at most. Where none applies it may give up, typically after 10 to 30 seconds, and says so.
 
 ## How sure it is
 
@@ -173,7 +179,7 @@ It's proved that no plan or offer skips these checks. The checks themselves are 
 - No other order of the same pieces wastes less, and "No other way to cut needs less weaving" is true when it's printed.
 - "This is the best way to cut" is true when it's printed, and is printed within the bounds above. The second is also tried at those bounds.
 - With a `top` line, both of those sentences are true of the plans that begin as you asked.
-- A change is found if there is one, unless the output says that the search gave up, and each part of it is needed. The test that tries every length that can be typed has just one adjustable block. The two promises under "When a change is offered" are also tried on full-size designs that are known to have a change.
+- A change is found if there is one, unless the output says that the search gave up, and each part of it is needed. The test that tries every length that can be typed has just one adjustable block. The promises under "When a change is offered" are also tried on full-size designs that are known to have a change.
 
 **Only tested**, by typing generated designs and reading back what's printed:
 - The design is read as it was typed.

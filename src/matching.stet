@@ -7,19 +7,20 @@
 // the leader after that, until the cloth is filled or nothing is left. A `top` line then has to be
 // met by that pair of neighbors, on the side that has its strip's pattern.
 import ./changes { Change, Remedy }
-import ./design { Alignment, Block, Design, Leeway, Pattern, Place }
+import ./design { Alignment, Block, Design, Place }
 import ./lengths { Length }
 import ./places { Marked, MarkedBlock, both_in_view, marked }
 import ./spans { Span }
 
 // These limit the work, so that it needs no deadline. The last allows for a cloth of 400 that has a
 // leader every 0.5.
-const max_blocks = 8
-const max_adjustable = 4
+pub const max_blocks = 8
+pub const max_adjustable = 4
+const usual_lengths = 9  // for each adjustable block
 const max_leaders_on_cloth = 800
 
 // A pattern with one choice of lengths. `top` has its blocks that a `top` line names.
-type Variant { changes: List<Change>, marked: Marked, top: Marked? }
+pub data Variant { changes: List<Change>, marked: Marked, top: Marked? }
 
 // Whether the cloth may begin at any of these distances past this marked block's point.
 fn Variant.may_begin(self, block: Size, tops: Span) -> Bool {
@@ -33,37 +34,8 @@ type Anchor { variant: Size, block: Size }
 
 type Matcher { leading: List<Variant>, following: List<Variant>, offset: Int, cloth_length: Int }
 
-// For ranges of any width, tries the lengths within four steps of her own, and then within eight.
-pub fn propose_nearby(design: Design, step: Length) -> List<Change>? {
-  if not design.patterns.all(is_small) { return none }
-  for reach in [4, 8] {
-    remedy = propose(within_reach(copy design, reach * step), step, max_lengths: 2 * reach + 1)
-    if remedy is :settled(found) { return found }
-  }
-
-  none
-}
-
-fn is_small(pattern: Pattern) -> Bool {
-  pattern.blocks.size <= max_blocks
-    and pattern.blocks.count(block => block.leeway is not none) <= max_adjustable
-}
-
-fn within_reach(take design: Design, reach: Int) -> Design {
-  for edit pattern in design.patterns {
-    for edit block in pattern.blocks {
-      block.leeway = block.leeway.map(leeway => Leeway {
-        shortest: max(leeway.shortest, block.length - reach),
-        longest: min(leeway.longest, block.length + reach),
-      })
-    }
-  }
-
-  design
-}
-
 // Gives up at once on a design of another kind, or one that's too large.
-pub fn propose(design: Design, step: Length, max_lengths: Int = 9) -> Remedy {
+pub fn propose(design: Design, step: Length, max_lengths: Int = usual_lengths) -> Remedy {
   alignment = sole_alignment(design) else return :gave_up
   if not is_small_enough(design, alignment, step, max_lengths) { return :gave_up }
   var matcher = Matcher {
@@ -81,15 +53,24 @@ pub fn propose(design: Design, step: Length, max_lengths: Int = 9) -> Remedy {
 
 // The alignment between two different patterns of which all the others are copies.
 fn sole_alignment(design: Design) -> Alignment? {
-  first = try design.alignments.first()
-  are_copies = design.alignments.all(other => {
-    is_alike(design, other.leader, first.leader)
-      and is_alike(design, other.partner, first.partner)
-      and other.offset == first.offset
-  })
+  [only] = without_copies(design) else return none
+  if design.strips[only.leader.strip] != design.strips[only.partner.strip] { only } else { none }
+}
 
-  are_different = design.strips[first.leader.strip] != design.strips[first.partner.strip]
-  if are_copies and are_different { first } else { none }
+// The alignments, but for those that ask the same of the same patterns as an earlier one.
+pub fn without_copies(design: Design) -> List<Alignment> {
+  var kept = List<Alignment>()
+  for alignment in design.alignments {
+    is_copy = kept.any(other => {
+      is_alike(design, other.leader, alignment.leader)
+        and is_alike(design, other.partner, alignment.partner)
+        and other.offset == alignment.offset
+    })
+
+    if not is_copy { kept.push(alignment) }
+  }
+
+  kept
 }
 
 fn is_alike(design: Design, a: Place, b: Place) -> Bool {
@@ -103,7 +84,12 @@ fn top_on(design: Design, side: Place) -> Place? {
   if is_aligned and design.strips[place.strip] == design.strips[side.strip] { place } else { none }
 }
 
-fn is_small_enough(design: Design, alignment: Alignment, step: Length, max_lengths: Int) -> Bool {
+pub fn is_small_enough(
+  design: Design,
+  alignment: Alignment,
+  step: Length,
+  max_lengths: Int = usual_lengths,
+) -> Bool {
   max_anchors = max_blocks * max_lengths.pow(max_adjustable)
   for place in [alignment.leader, alignment.partner] {
     var count: Int = marked(design, place).blocks.size
@@ -123,7 +109,7 @@ fn is_small_enough(design: Design, alignment: Alignment, step: Length, max_lengt
 }
 
 // The variants that the warp has room for. Those that change least come first.
-fn variants(design: Design, place: Place, step: Length) -> List<Variant> {
+pub fn variants(design: Design, place: Place, step: Length) -> List<Variant> {
   pattern = design.strips[place.strip]
   var choices: List<List<Change>> = [[]]
   for block, given in design.patterns[pattern].blocks {

@@ -67,7 +67,7 @@ test "takes on the largest design that's promised" {
   design = reader.read_design(
     "length 400\npattern p\n{blocks}pattern q\n{blocks}strips {"p q ".repeat(12)}\nalign q a with p a"
   )
-  expect sole_alignment(design) is some(alignment) and is_small_enough(design, alignment, 50_000, 9)
+  expect sole_alignment(design) is some(alignment) and is_small_enough(design, alignment, 50_000)
 }
 
 // Each of a leader's lengths would be tried with each of its partner's, all the way down the cloth.
@@ -77,14 +77,4 @@ test "gives up at once on blocks that have thousands of lengths" {
     "length 50\npattern p\n{block}\npattern q\n{block}\nstrips p q\nalign p a with q a offset 60"
   )
   expect propose(design, 10) == :gave_up
-}
-
-test "however wide a range is, a block is tried just eight steps either way" {
-  steps = each(-9..=9)
-  design = reader.read_design(
-    "length 400\npattern p\nblock a 60\npattern q\nblock a {60 + steps} adjustable 1 to 1000\n"
-      + "strips p q\nalign p a with q a\n"
-  )
-  found = propose_nearby(design, 100_000)
-  expect (found is not none) == (steps.abs() <= 8)
 }

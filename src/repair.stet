@@ -10,6 +10,7 @@ import ./design { Design }
 import ./fitting
 import ./lengths { Length, finest_typed, half_unit }
 import ./matching
+import ./nearby
 import ./one_block
 import ./solver { Impasse }
 
@@ -109,7 +110,7 @@ fn propose(method: Method, design: Design, step: Length, trial_limit: Int) -> Re
     :fitting =>
       :settled(fitting.propose(design, step, Budget.new(trial_limit)) else return :gave_up)
     :matching => matching.propose(design, step)
-    :nearby => :settled(matching.propose_nearby(design, step) else return :gave_up)
+    :nearby => :settled(nearby.propose(design, step) else return :gave_up)
   }
 }
 

@@ -77,3 +77,13 @@ done
   eight_blocks q 8 1 9 8 6 7 6 2
   alternating_strips
 } | sed 's/adjustable .*/adjustable 0.5 to 20/' | expect_offer 'To make every alignment hold, change:'
+
+# Three patterns need all twelve of their adjustable blocks changed.
+{
+  printf 'length 400\nhem 2\ntop 12 babadua\n'
+  for name in p r; do echo "align $name babadua middle with q plain middle"; done
+  eight_blocks p 8 4 7 6 4 4 5 9
+  eight_blocks q 8 7 9 6 6 4 6 7
+  eight_blocks r 5 8 4 6 4 7 7 7
+  for _ in $(seq 4); do echo 'strips p q r r p q'; done
+} | expect_offer 'plain in pattern r, from 6 to 5.5 cm'
