@@ -630,3 +630,21 @@ test "a top that the alignments rule out is a conflict, which the offer settles"
     expect_true_page(reader.read_design(settled), run_command("-", input: settled).stdout)
   })
 }
+
+test "a strip that needn't line up is cut between two that must" {
+  input = "length 41\nhem 2\npattern p\nblock a 6\nblock b 10\nstrips p p p\nalign 2 a with 3 b\n"
+  expect_marks(input, """
+    Cut 3 pieces of 45 cm, including a hem of 2 cm at each end.
+    Begin each pattern with its first block, and measure the marks from there.
+
+    Pattern p: weave 135 cm. It repeats every 16 cm.
+      From   To  Length  Use      Begins
+         0   45      45  strip 3  at a (repeat 1, block 1)
+        45   90      45  strip 1  7 cm into b (repeat 3, block 2)
+        90  135      45  strip 2  4 cm into b (repeat 6, block 2)
+      pieces 123 + hems 12 + waste 0 = 135 cm woven
+
+    In all: pieces 123 + hems 12 + waste 0 = 135 cm woven
+    No other way to cut needs less weaving.
+    """)
+}
