@@ -54,3 +54,52 @@ test "two tops that give the same pieces on their left are both tried on their r
   :solved(seams) = solver.solve(design) else panic("the design is workable")
   expect choose(design, seams, 8).starts[3] == 0
 }
+
+// Up to six strips, of which about half the neighbors are aligned, with very short repeats.
+fn loose_design(edit rng: random.Rng) -> Design {
+  loop {
+    var design = model.small_design(edit rng, max_strips: 6)
+    design.alignments.retain(_ => rng.chance(0.6))
+    var choices = model.repeat_of(design, 0)
+    for right in 1..design.strips.size {
+      if not is_aligned(design, right - 1) { choices *= model.repeat_of(design, right) }
+    }
+
+    // The model tries every layout, so there can't be too many.
+    if design.strips.size > 2 and choices <= 1_500 { return design }
+  }
+}
+
+fn is_aligned(design: Design, left: Int) -> Bool {
+  design.alignments.any(each => min(each.leader.strip, each.partner.strip) == left)
+}
+
+// Each pair of neighbors has no alignment, or else either one's start settles the other's.
+fn is_one_way_or_free(design: Design) -> Bool {
+  layouts = model.all_layouts(Design { ..design, top: none })
+  for left in 0..design.strips.size - 1 {
+    pairs = Set.of(layouts.map(starts => (starts[left], starts[left + 1])))
+    ways = min(Set.of(pairs.map(pair => pair.0)).size, Set.of(pairs.map(pair => pair.1)).size)
+    if is_aligned(design, left) and ways < pairs.size { return false }
+  }
+
+  true
+}
+
+// Trying every order of six pieces is too slow. ordering.tests compares the waste with the model.
+test "up to six strips that are fixed in one way or not at all get the least weaving" (seed: u64) {
+  var rng = random.new(seed)
+  for has_top in [false, true] {
+    var design = loose_design(edit rng)
+    if has_top { design = model.with_top(design, edit rng) }
+    :solved(seams) = solver.solve(design) else continue
+    if not is_one_way_or_free(design) { continue }
+    allowed = model.all_layouts(design)
+    least = allowed.map(starts => waste(design, starts)).min()
+    for width in [1, beam_width(seams)] {
+      layout = choose(design, seams, width)
+      expect allowed.has(layout.starts) and least == waste(design, layout.starts)
+      expect layout.is_least
+    }
+  }
+}

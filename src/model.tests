@@ -5,7 +5,7 @@ import ./design { Alignment, Block, Design, Leeway, OnHand, Pattern, Place, Poin
 import ./spans { Span }
 
 // Lengths are even, as the reader's are.
-pub fn small_design(edit rng: random.Rng) -> Design {
+pub fn small_design(edit rng: random.Rng, max_strips: Int = 4) -> Design {
   var patterns = List<Pattern>(), line = 0
   for number in 0..rng.between(1, 2) {
     var blocks = List<Block>()
@@ -21,7 +21,7 @@ pub fn small_design(edit rng: random.Rng) -> Design {
   }
 
   var strips = List<Size>(), alignments = List<Alignment>()
-  for _ in 0..rng.between(1, 4) { strips.push(rng.below(patterns.size)) }
+  for _ in 0..rng.between(1, max_strips) { strips.push(rng.below(patterns.size)) }
   for right in 1..strips.size {
     for _ in 0..[0, 1, 1, 1, 2][rng.below(5)] {
       line += 1
