@@ -18,6 +18,7 @@
 12. Whenever I'm given cutting marks, the cloth that I sew from them begins exactly as my `top` line says.
 13. When I'm told that no way to cut is better, none that begins as I asked is.
 14. If I weave the bands that a design with no `have` line asks for, and type them in, I'm told to weave nothing more. If I weave only some, my plan is no worse, in new bands and then in weaving, than weaving the rest. They may be longer, and in any order.
+15. Within README.md's bounds for the least weaving, I get it and am told so, with or without a `top` line.
 
 ## Other rules
 - An alignment goes one way. "A with B" means that every A meets a B, and there may be other Bs between them. To have both ways, she writes both.
@@ -29,7 +30,7 @@
 - If the alignments can hold, but not on a cloth that begins as she asked, that's a conflict and not a refusal. The `top` line is named only in conflicts that it has a part in, which come after those among the alignments alone.
 - A strip that could begin at either of two places against its neighbor, as when its repeat is twice as long, counts as two ways. That's outside the bounds for the best plan, but every way is still tried if that's affordable.
 - Pieces are never turned upside down, since that would reverse the motifs.
-- If the starting points can be chosen in very many ways, or some neighbors have no alignment, not all choices are tried. The output then says that the weaving is the least found, or the way the best found.
+- Outside README.md's bounds, if the starting points can be chosen in very many ways, or some neighbors have no alignment, not all choices are tried. The output then says that the weaving is the least found, or the way the best found.
 - The search for a plan is limited by a count of its work, and not by a clock, so a design gets the same plan on every machine.
 - Tables come in the order of the `pattern` lines. A band on hand has its table, and counts in "In all", even if no strip has its pattern.
 - A `have` line may come before its pattern, and other lines may come between it and its flaws.

@@ -84,6 +84,14 @@ The preview stops after 10,000 rows of blocks, or fewer on a cloth of over 100 s
 
 A design is refused if the repeat on the side that an `align` line names first is more than 100,000 times the repeat on its other side. That goes by the lengths as typed, whatever their ranges.
 
+## The least weaving
+
+With no `warp` or `have` line, you always get the least weaving, and are told "No other way to cut needs less weaving", for a design with:
+- up to six strips;
+- each pair of neighbors either not aligned at all, or fixed in just one way, so that where either begins in its repeat settles where the other does.
+
+Many other designs get it too. For the rest you're told "This is the least weaving found. Not every choice of starting points was tried."
+
 ## How your cloth begins
 
 The top of the cloth falls wherever gives the best plan, which may be partway through a block. To choose it yourself, add one `top` line anywhere in the design:
@@ -97,7 +105,7 @@ The top of the cloth falls wherever gives the best plan, which may be partway th
 
 The hem lies above the top edge, so this piece begins 2 cm before its babadua. A new band still begins with its pattern's first block, even if that wastes most of a repeat.
 
-Give the strip by its number. If its pattern has several blocks of that name, you get whichever gives the best plan. What the page says about the least weaving or the best way to cut then compares only plans that begin as you asked. The bounds below, for the best plan and for being offered a change, still apply.
+Give the strip by its number. If its pattern has several blocks of that name, you get whichever gives the best plan. What the page says about the least weaving or the best way to cut then compares only plans that begin as you asked. The bounds for the least weaving, for the best plan and for being offered a change still apply.
 
 If your alignments can hold, but not on a cloth that begins that way, you get a conflict that names the `top` line with them.
 
@@ -176,7 +184,7 @@ It's proved that no plan or offer skips these checks. The checks themselves are 
 
 **Only tested**, against a slow model that tries everything on small designs:
 - A conflict is reported only if there's no way to cut that begins as you asked, and names no alignment or `top` line needlessly. Designs of up to 12 strips that are known to be workable are tried too.
-- No other order of the same pieces wastes less, and "No other way to cut needs less weaving" is true when it's printed.
+- No other order of the same pieces wastes less, and "No other way to cut needs less weaving" is true when it's printed, and is printed within the bounds above.
 - "This is the best way to cut" is true when it's printed, and is printed within the bounds above. The second is also tried at those bounds.
 - With a `top` line, both of those sentences are true of the plans that begin as you asked.
 - A change is found if there is one, unless the output says that the search gave up, and each part of it is needed. The test that tries every length that can be typed has just one adjustable block. The promises under "When a change is offered" are also tried on full-size designs that are known to have a change.

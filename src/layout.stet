@@ -8,6 +8,7 @@
 // to the left edge, and then to the right one.
 import ./cutting { Piece }
 import ./design { Design }
+import ./interleaving
 import ./ordering
 import ./solver { Seam }
 import ./spans { Span }
@@ -33,7 +34,14 @@ pub fn beam_width(seams: [Seam]) -> Int {
 pub fn choose(design: Design, seams: [Seam], width: Int) -> Layout {
   beam = search(design, seams, width)
   starts = beam.candidates[0].starts
-  Layout { starts, is_least: beam.is_exhaustive or waste(design, starts) == 0 }
+  is_least = beam.is_exhaustive or waste(design, starts) == 0
+  if is_least or not is_promised(design, seams) { return Layout { starts, is_least } }
+  Layout { starts: interleaving.least_starts(design, seams, starts), is_least: true }
+}
+
+// Whether README.md promises the least weaving.
+fn is_promised(design: Design, seams: [Seam]) -> Bool {
+  design.strips.size <= 6 and Ties.new(design, seams).are_one_way_or_free()
 }
 
 pub fn search(design: Design, seams: [Seam], width: Int) -> Beam {

@@ -44,8 +44,13 @@ pub fn Ties.link_count(self) -> Int {
 
 // Whether each strip's start leaves each of its neighbors just one.
 pub fn Ties.are_one_way(self) -> Bool {
+  @seams.all(seam => seam is :tied(_)) and @are_one_way_or_free()
+}
+
+// The same, for just the neighbors that are aligned.
+pub fn Ties.are_one_way_or_free(self) -> Bool {
   for left, seam in @seams {
-    :tied(links) = seam else return false
+    :tied(links) = seam else continue
     pairs = links.sum(link => width(link.starts))
     if pairs > width(@allowed[left]) or pairs > width(@allowed[left + 1]) { return false }
   }
