@@ -211,9 +211,9 @@ fn Page.read_totals(edit self, label: Str, design: Design, bands: [Outcome]) {
 
 // Compares the preview with the cloth that these marks give. Returns how far down it was drawn.
 pub fn Page.read_preview(edit self, design: Design, marks: [Int]) -> Int {
-  _ = @read(
-    "The finished cloth, in {design.unit} from the top. A letter marks where a block begins."
-  )
+  unit = if design.unit.lower_ascii() == "in" { "inches" } else { design.unit }
+  _ = @read("The finished cloth, in {unit} from the top. A letter marks where a block begins.")
+  has_note = @accept("A small letter marks a block that's cut by the top edge.") is not none
   _ = @read(List.filled_by(marks.size, strip => "{strip + 1}").join(" "))
 
   // A row with no level carries on the one above it.
@@ -237,6 +237,11 @@ pub fn Page.read_preview(edit self, design: Design, marks: [Int]) -> Int {
   expect Set.of(legend.keys()) == Set.of(showing.map(laid => laid.name))
   expect rows.filter_map(row => row.0)
     == Set.of(showing.map(laid => max(laid.from, 0))).keys().sorted()
+
+  // The first row and the legend leave just one block that each strip could begin with.
+  for strip, drawn in rows[0].1 { expect names_for(drawn, legend) == [cloth[strip][0].name] }
+  expect has_note == rows[0].1.any(drawn => drawn != drawn.upper_ascii())
+
   var level = 0
   for (label, drawn) in rows {
     level = label else level
@@ -263,8 +268,23 @@ fn Page.read_legend(edit self) -> Map<Text, Text> {
   legend
 }
 
+// The names that a cell could stand for.
+fn names_for(drawn: Str, legend: Map<Text, Text>) -> List<Text> {
+  legend.keys().filter(name => {
+    legend.get(name) is some(picture)
+      and (drawn.upper_ascii() == picture or drawn == texture_of(picture))
+  })
+}
+
 fn picture_at(blocks: [Laid], level: Int, is_labeled: Bool, legend: Map<Text, Text>) -> Text {
   block = blocks.first_where(laid => laid.from <= level < laid.to) else panic("a strip has no gaps")
   picture = legend.get(block.name) else panic("the legend has every name")
-  if is_labeled and block.from == level { picture } else { picture[..1].repeat(picture.size) }
+  if is_labeled and level == 0 and block.from < 0 and legend.size > 10 {
+    return picture.lower_ascii()
+  }
+
+  if is_labeled and block.from == level { picture } else { texture_of(picture) }
 }
+
+// A label of two letters leaves its texture only at the end, as in `AA+`.
+fn texture_of(picture: Str) -> Text { picture.last_bytes(1).repeat(picture.size) }

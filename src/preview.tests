@@ -52,3 +52,17 @@ test "a name has one letter, however each pattern capitalizes it" {
     reader.read_design("length 9\npattern p\nblock Adwen 9\npattern q\nblock adwen 9\nstrips p q")
   expect draw(design, [0, 0]).contains("  0 #A# #A#\n")
 }
+
+test "the preview tells which block each strip begins with, however many names it has" (seed: u64) {
+  var rng = random.new(seed)
+  count = rng.between(8, if rng.chance(0.5) { 13 } else { 60 })
+  blocks = List.filled_by(count, index => "block m{index} {rng.between(1, 3)}\n").join("")
+  design = reader.read_design(
+    "unit {["cm", "in", "iN", "inch"][rng.below(4)]}\nlength {rng.between(1, 3 * count)}\n"
+      + "hem {rng.below(3)}\npattern p\n{blocks}strips {"p ".repeat(rng.between(1, 4))}"
+  )
+  marks = design.strips.map(_ => 100_000 * rng.below(200))
+  var page = Page.new(draw(design, marks))
+  expect page.read_preview(design, marks) == design.length
+  expect page.is_finished()
+}
