@@ -19,6 +19,7 @@
 13. When I'm told that no way to cut is better, none that begins as I asked is.
 14. If I weave the bands that a design with no `have` line asks for, and type them in, I'm told to weave nothing more. If I weave only some, my plan is no worse, in new bands and then in weaving, than weaving the rest. They may be longer, and in any order.
 15. Within README.md's bounds for the least weaving, I get it and am told so, with or without a `top` line.
+16. The preview always tells me which block lies at the top of each strip.
 
 ## Other rules
 - An alignment goes one way. "A with B" means that every A meets a B, and there may be other Bs between them. To have both ways, she writes both.
@@ -46,4 +47,5 @@
 - Once the search has given up on several blocks, it tries the finer steps for one block only. Unless it has ruled them out, it then tries steps of 0.5, up to 4 from each length, on designs like those in README.md's bounds, with no limit on time. If that fails, it says that there may still be a change, and names the finest step that it ruled out.
 - Trying one block has no limit on time within README.md's bounds, and gets 2 seconds for each size of step outside them, where running out of time can mean that a larger change is offered. If only one block is adjustable and all its lengths were ruled out, she's told that no change settles the conflict.
 - The preview has a row for each level at which a block begins, up to 10,000 of them, or 1,000,000 divided by the number of strips if that's fewer. It then says how much of the cloth it drew. The marks are always printed in full.
+- The preview's heading explains small letters only if it has one. It says "inches" for `unit in`, in any capitals, and everywhere else the unit is printed as typed.
 - A block's name is printed as it's first spelled in the file.

@@ -80,6 +80,8 @@ It exits with 0 for a plan, 1 for a conflict, 2 for a design that can't be read 
 
 Names are single words, and capitals don't matter. Numbers go up to 1000000, with up to four decimal places, and nothing is rounded. `#` begins a comment. NOTES.md has the finer rules.
 
+The preview has ten textures. When its legend has more names than that, a block that's cut by the top edge shows its letter in lower case on the first row, as in `#a#`.
+
 The preview stops after 10,000 rows of blocks, or fewer on a cloth of over 100 strips, and then says how much it drew.
 
 A design is refused if the repeat on the side that an `align` line names first is more than 100,000 times the repeat on its other side. That goes by the lengths as typed, whatever their ranges.
@@ -191,7 +193,7 @@ It's proved that no plan or offer skips these checks. The checks themselves are 
 
 **Only tested**, by typing generated designs and reading back what's printed:
 - The design is read as it was typed.
-- Cutting by the page gives the cloth that was asked for, its sums are right, and the preview shows that cloth. How tall the preview draws a block is tried on one design.
+- Cutting by the page gives the cloth that was asked for, its sums are right, and the preview shows that cloth, with no doubt about which block each strip begins with. How tall the preview draws a block is tried on one design.
 - A conflict's lines say what was asked for, and making the change as it's printed settles it.
 
 **Only tested**, by planning generated designs both ways: a plan is never worse than without its `have` lines, and once some of a plan's bands are on hand, no worse than weaving the rest.

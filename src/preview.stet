@@ -24,8 +24,10 @@ pub fn draw(design: Design, marks: [Int], row_limit: Int = max_rows) -> Text {
   keys = keys_of(design, rows)
   margin = rows.map(row => shown(row.to).size).max() else panic("the cloth has a row")
   width = max(3, max("{marks.size}".size, letters(keys.size).size))
-  var text =
-    "The finished cloth, in {design.unit} from the top. A letter marks where a block begins.\n"
+
+  // Once two names share a texture, that alone can't say which block the top edge cuts.
+  names_cut_blocks = keys.size > textures.size and rows[0].strips.any(top => top.depth > 0)
+  var text = heading(design.unit, names_cut_blocks)
   text.add(
     line("", margin, List.filled_by(marks.size, strip => centered("{strip + 1}", " ", width)))
   )
@@ -34,7 +36,12 @@ pub fn draw(design: Design, marks: [Int], row_limit: Int = max_rows) -> Text {
     height = ((row.to - row.from) * rows_to_scale + bottom / 2) / bottom
     for strip, location in row.strips {
       key = keys.get(row.name_on(design, strip)) else panic("each name has a key")
-      first.push(cell(key, location.depth == 0, width))
+      if names_cut_blocks and row.from == 0 and location.depth > 0 {
+        first.push(cell(key, true, width).lower_ascii())
+      } else {
+        first.push(cell(key, location.depth == 0, width))
+      }
+
       if height > 1 { rest.push(cell(key, false, width)) }
     }
 
@@ -47,6 +54,16 @@ pub fn draw(design: Design, marks: [Int], row_limit: Int = max_rows) -> Text {
   if bottom < design.length {
     text.add("\nOnly the top {design.measure(bottom)} of {design.measure(design.length)} is drawn")
     text.add(", as there are too many blocks to draw them all.\n")
+  }
+
+  text
+}
+
+fn heading(unit: Str, names_cut_blocks: Bool) -> Text {
+  spelled = if unit.equals_no_case_ascii("in") { "inches" } else { unit }
+  var text = "The finished cloth, in {spelled} from the top. A letter marks where a block begins.\n"
+  if names_cut_blocks {
+    text.add("A small letter marks a block that's cut by the top edge.\n")
   }
 
   text
@@ -144,9 +161,9 @@ fn line(label: Str, margin: Size, cells: [Text]) -> Text {
   "  {label.pad_start(margin)} {cells.join(" ")}".trim_end() + "\n"
 }
 
-fn cell(key: Size, begins_here: Bool, width: Int) -> Text {
+fn cell(key: Size, has_letter: Bool, width: Int) -> Text {
   texture = Char(textures[key % textures.size])
-  centered(if begins_here { letters(key) } else { "" }, "{texture}", width)
+  centered(if has_letter { letters(key) } else { "" }, "{texture}", width)
 }
 
 fn centered(label: Str, fill: Str, width: Int) -> Text {
