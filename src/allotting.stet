@@ -7,7 +7,7 @@ import random
 import ./cutting { Piece }
 import ./design { Design }
 import ./filling
-import ./layout { Beam, Candidate }
+import ./layout { Beam, Candidate, Layout }
 import ./packing
 import ./refining { Refiner }
 import ./reusing
@@ -22,7 +22,7 @@ pub data Choice { allotment: Allotment, is_best: Bool }
 pub const full_effort = 20_000_000
 
 // What doesn't depend on the bands.
-type Search { seams: [Seam], ties: Ties, beam: Beam, effort: Int }
+type Search { seams: [Seam], ties: Ties, beam: Beam, width: Int, effort: Int }
 
 pub fn choose(design: Design, seams: [Seam], effort: Int) -> Choice {
   ties = Ties.new(design, seams)
@@ -30,7 +30,7 @@ pub fn choose(design: Design, seams: [Seam], effort: Int) -> Choice {
   // If there's just one way, the candidates only divide up the first strip's starts.
   may_be_promised = ties.are_one_way() and design.strips.size <= 24
   width = if may_be_promised { Int.max_value() } else { layout.beam_width(seams) }
-  Search { seams, ties, beam: layout.search(design, seams, width), effort }.choose(design)
+  Search { seams, ties, beam: layout.search(design, seams, width), width, effort }.choose(design)
 }
 
 fn Search.choose(self, design: Design) -> Choice {
@@ -120,7 +120,7 @@ fn Search.or_earlier_plan(
 
   // With no warp either, her plan wouldn't come from this search, and may be better or worse.
   earlier = if bare.has_one_band_each() {
-    starts = layout.choose(bare, @seams, layout.beam_width(@seams)).starts
+    starts = @layout_for_one_band_each(bare).starts
     after_those_on_hand(design, supplies, allot(bare, supplies_of(bare), starts, filling.fill))
   } else {
     searched
@@ -129,6 +129,13 @@ fn Search.or_earlier_plan(
   best = cheapest([found, searched, earlier])
   reused = reusing.reuse(design, supplies, earlier)
   if reused.sharing.cost.weaving() < best.sharing.cost.weaving() { reused } else { best }
+}
+
+// The beam is slow to find, so it's used again if it has the usual width.
+fn Search.layout_for_one_band_each(self, design: Design) -> Layout {
+  usual = layout.beam_width(@seams)
+  if @width != usual { return layout.choose(design, @seams, usual) }
+  layout.choose_after(design, @seams, @beam)
 }
 
 // Renumbers the bands of an allotment that was made with none on hand.

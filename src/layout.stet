@@ -32,7 +32,10 @@ pub fn beam_width(seams: [Seam]) -> Int {
 }
 
 pub fn choose(design: Design, seams: [Seam], width: Int) -> Layout {
-  beam = search(design, seams, width)
+  choose_after(design, seams, search(design, seams, width))
+}
+
+pub fn choose_after(design: Design, seams: [Seam], beam: Beam) -> Layout {
   starts = beam.candidates[0].starts
   is_least = beam.is_exhaustive or waste(design, starts) == 0
   if is_least or not is_promised(design, seams) { return Layout { starts, is_least } }
