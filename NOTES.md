@@ -43,7 +43,7 @@
 - New lengths are first tried in steps of the largest length that divides 0.5 and every block length, range end and offset. So a range that ends in 12.1 gives steps of 0.1. If no change in those steps works, they're halved for as long as four decimal places allow, and last of all they're 0.0001.
 - If changing one block is enough in the steps that are being tried, the smallest such change is offered. Otherwise several blocks change, and each of those changes is needed, but they may not be the fewest.
 - After 200,000 combinations of lengths in one size of step, or 10 seconds, the search makes one attempt to solve for them all at once, which gets 10 seconds too. So a slower machine may offer a different change or, outside README.md's bounds, give up sooner.
-- If that attempt fails, and the design is two small patterns that are aligned in just one way, every combination is tried, with no limit on time.
+- If that attempt fails, and the design is two small patterns with narrow ranges that are aligned in just one way, every combination is tried, with no limit on time.
 - Once the search has given up on several blocks, it tries the finer steps for one block only. Unless it has ruled them out, it then tries steps of 0.5, up to 4 from each length, on designs like those in README.md's bounds, with no limit on time. If that fails, it says that there may still be a change, and names the finest step that it ruled out.
 - Trying one block has no limit on time within README.md's bounds, and gets 2 seconds for each size of step outside them, where running out of time can mean that a larger change is offered. If only one block is adjustable and all its lengths were ruled out, she's told that no change settles the conflict.
 - The preview has a row for each level at which a block begins, up to 10,000 of them, or 1,000,000 divided by the number of strips if that's fewer. It then says how much of the cloth it drew. The marks are always printed in full.
