@@ -3,6 +3,16 @@
 import ./design { Design, OnHand, Pattern }
 import ./model { Laid }
 
+// Cuts by the page, and sews the pieces together.
+pub fn expect_true_page(design: Design, printed: Str) {
+  var page = Page.new(printed)
+  marks = page.cut_pieces(design)
+  expect design.alignments.all(alignment => model.lines_up(design, alignment, marks))
+  expect model.begins_as_asked(design, marks)
+  expect page.read_preview(design, marks) == design.length
+  expect page.is_finished()
+}
+
 // The lines that are still to be read, without the blank ones.
 pub type Page { lines: Deque<Text> }
 
