@@ -1,6 +1,6 @@
 // The pages of designs with a warp or bands on hand, word for word.
 import ./main { expect_marks }
-import ./samples { stole }
+import ./samples { five_decimal_places, stole }
 
 test "a warp that's too short for one band gives two" {
   input = stole("warp 289")
@@ -179,6 +179,87 @@ test "the top holds with a warp, a band on hand and a flaw" {
       pieces 120 + hems 4 + waste 23 = 147 cm woven
 
     In all: pieces 600 + hems 20 + waste 118 + left 148 = 460 cm on hand + 426 cm woven
+    This is the best way to cut.
+    """)
+}
+
+test "a band whose length has five decimal places is enough once it's rounded up" {
+  input = five_decimal_places("61.5313")
+  expect_marks(input, """
+    Cut 1 piece of 60 in.
+    Begin each new band with its first block. Measure marks from their band's beginning.
+
+    Pattern gold, band 1: 61.5313 in on hand (line 8). It repeats every 20.0625 in.
+          From        To   Length  Use      Begins
+             0   1.53125  1.53125  waste
+       1.53125  61.53125       60  strip 1  1.53125 in into babadua (repeat 1, block 1)
+      61.53125   61.5313  0.00005  left
+      pieces 60 + hems 0 + waste 1.53125 + left 0.00005 = 61.5313 in on hand
+
+    In all: pieces 60 + hems 0 + waste 1.53125 + left 0.00005 = 61.5313 in on hand + 0 in woven
+    This is the best way to cut.
+    """)
+}
+
+test "with two of a plan's three bands on hand, she weaves just the third" {
+  input = stole("warp 289\nhave green 295\nhave gold 124")
+  expect_marks(input, """
+    Cut 5 pieces of 124 cm, including a hem of 2 cm at each end.
+    Begin each new band with its first block. Measure marks from their band's beginning.
+
+    Pattern gold, band 1: 124 cm on hand (line 13). It repeats every 30 cm.
+      From   To  Length  Use      Begins
+         0  124     124  strip 1  at babadua (repeat 1, block 1)
+      pieces 120 + hems 4 + waste 0 + left 0 = 124 cm on hand
+
+    Pattern gold, band 2: weave 274 cm. It repeats every 30 cm.
+      From   To  Length  Use      Begins
+         0  124     124  strip 3  at babadua (repeat 1, block 1)
+       124  150      26  waste
+       150  274     124  strip 5  at babadua (repeat 6, block 1)
+      pieces 240 + hems 8 + waste 26 = 274 cm woven
+
+    Pattern green, band 1: 295 cm on hand (line 12). It repeats every 30 cm.
+      From   To  Length  Use      Begins
+         0   15      15  waste
+        15  139     124  strip 2  5 cm into adwen (repeat 1, block 2)
+       139  165      26  waste
+       165  289     124  strip 4  5 cm into adwen (repeat 6, block 2)
+       289  295       6  left
+      pieces 240 + hems 8 + waste 41 + left 6 = 295 cm on hand
+
+    In all: pieces 600 + hems 20 + waste 67 + left 6 = 419 cm on hand + 274 cm woven
+    This is the best way to cut.
+    """)
+}
+
+test "a band may come before its pattern, and has its table though it's on no strip" {
+  input = """
+    have red 80 from 3
+    length 60
+    pattern red
+    block nwatoa 12
+    pattern gold
+    block babadua 10
+    block plain 20
+    strips gold
+    flaw 10 to 20
+    """
+  expect_marks(input, """
+    Cut 1 piece of 60 cm.
+    Begin each new band with its first block. Measure marks from their band's beginning.
+
+    Pattern red, band 1: 80 cm on hand (line 1). It repeats every 12 cm.
+      From  To  Length  Use   Begins
+         0  80      80  left
+      pieces 0 + hems 0 + waste 0 + left 80 = 80 cm on hand
+
+    Pattern gold, band 1: weave 60 cm. It repeats every 30 cm.
+      From  To  Length  Use      Begins
+         0  60      60  strip 1  at babadua (repeat 1, block 1)
+      pieces 60 + hems 0 + waste 0 = 60 cm woven
+
+    In all: pieces 60 + hems 0 + waste 0 + left 80 = 80 cm on hand + 60 cm woven
     This is the best way to cut.
     """)
 }

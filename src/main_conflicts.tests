@@ -118,3 +118,82 @@ test "an offer leaves a woven pattern alone, and counts only new bands" with sce
     expect run_command("-", input: input) == CommandResult { exit_code: 1, stdout }
   })
 }
+
+test "if only a spare pattern is adjustable, no change settles the conflict" with scenarios {
+  input = """
+    length 120
+    pattern gold
+    block babadua 10
+    block plain 20
+    pattern green
+    block babadua 10
+    block plain 21
+    pattern spare
+    block plain 10 adjustable 8 to 12
+    strips gold green
+    align 1 babadua with 2 babadua
+    """
+  with_tool(() => {
+    stdout = """
+      This alignment can't hold along the whole cloth:
+        line 11: the start of every babadua on strip 1 is level with the start of some babadua on strip 2
+        Pattern gold repeats every 30 cm, but green every 31 cm.
+
+      No change to the adjustable blocks settles this.
+      Widen their ranges, make another block adjustable, or drop an alignment.
+
+      """
+    expect run_command("-", input: input) == CommandResult { exit_code: 1, stdout }
+  })
+}
+
+test "an offset that's too long for the cloth is a conflict" with scenarios {
+  input = """
+    length 50
+    pattern gold
+    block babadua 10
+    block plain 20
+    strips gold gold
+    align 1 babadua with 2 babadua offset -60
+    """
+  with_tool(() => {
+    stdout = """
+      This alignment can't hold along the whole cloth:
+        line 6: the start of every babadua on strip 1 is 60 cm below the start of some babadua on strip 2
+        The cloth is too short to show both blocks that far apart.
+
+      No block is adjustable. To allow a change, write it as 'block plain 10 adjustable 8 to 12'.
+
+      """
+    expect run_command("-", input: input) == CommandResult { exit_code: 1, stdout }
+  })
+}
+
+test "a finely measured spare pattern has no part in the offer" with scenarios {
+  input = """
+    length 45
+    pattern spare
+    block plain 10.1 adjustable 8 to 12
+    pattern gold
+    block babadua 10
+    block adwen 20
+    pattern green
+    block plain 32 adjustable 28 to 34
+    strips gold green
+    align 1 babadua with 2 plain
+    top 1 babadua
+    """
+  with_tool(() => {
+    stdout = """
+      These alignments can't hold together:
+        line 10: the start of every babadua on strip 1 is level with the start of some plain on strip 2
+        line 11: the start of some babadua on strip 1 is level with the top of the cloth
+
+      To make every alignment hold, change:
+        line 8: plain in pattern green, from 32 to 30 cm
+      You would then weave 90 cm. Edit the design and run it again for the cutting marks.
+
+      """
+    expect run_command("-", input: input) == CommandResult { exit_code: 1, stdout }
+  })
+}

@@ -1,7 +1,7 @@
 // What the command says of a design that it can't read, or refuses.
 import server/scenarios { CommandResult, run_command }
 import ./main { with_tool }
-import ./samples { stole, two_blocks }
+import ./samples { five_decimal_places, stole, two_blocks }
 
 test "a design that can't be read exits with 2" with scenarios {
   with_tool(() => {
@@ -56,5 +56,12 @@ test "a second top, or one on a missing strip or block, is refused" with scenari
       expect run_command("-", input: stole(added))
         == CommandResult { exit_code: 2, stderr: "kente: {message}\n" }
     }
+  })
+}
+
+test "a band's length has only four decimal places, even if a plan printed five" with scenarios {
+  with_tool(() => {
+    result = run_command("-", input: five_decimal_places("61.53125"))
+    expect result.exit_code == 2 and result.stdout == "" and result.stderr.contains("line 8")
   })
 }

@@ -26,3 +26,17 @@ pub fn two_blocks(length: Str, leader: Str, partner: Str) -> Text {
   "length {length}\npattern p\nblock a {leader}\npattern q\nblock b {partner}\n"
     + "strips p q\nalign p a with q b\n"
 }
+
+// This needs a band of 61.53125, and line 8 gives it one of this length.
+pub fn five_decimal_places(on_hand: Str) -> Text {
+  """
+    unit in
+    length 60
+    pattern gold
+    block babadua 3.0625
+    block plain 17
+    strips gold
+    top 1 babadua middle
+    have gold {on_hand}
+    """
+}
