@@ -2,6 +2,7 @@
 import ./changes { Change }
 import ./design { Design }
 import ./lengths { Length, half_unit, shown }
+import ./obstacles
 import ./plan
 import ./repair
 
@@ -64,7 +65,7 @@ fn admit_giving_up(design: Design, ruled_out: Length?) -> Text {
 
 fn offer(design: Design, found: [Change]) -> Text {
   // A change doesn't settle anything if its repeats or its warp would be refused.
-  proved require if repair.settles(design, found) returns is_settled { is_settled }
+  proved require if obstacles.settles(design, found) returns is_settled { is_settled }
 
   // No change is offered unless the changed design has passed inspection.
   claim any changed: Design {

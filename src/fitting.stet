@@ -4,7 +4,7 @@
 // between two such meetings then has to be as long on one strip as on the other, which is a linear
 // equation in the blocks' lengths. The guess may be wrong, so the caller checks the proposal.
 import ./budget { Budget }
-import ./changes { Change }
+import ./changes { Change, Remedy }
 import ./design { Alignment, Design, Place, Point }
 import ./equations { Bounds, Equation }
 import ./lengths { Length }
@@ -18,15 +18,15 @@ type Spot { pattern: Size, block: Size, point: Point, turn: Int }
 // The right spot is to lie `offset` below the left one.
 type Meeting { left: Spot, right: Spot, offset: Int }
 
-pub fn propose(design: Design, step: Length, take budget: Budget) -> List<Change>? {
+pub fn propose(design: Design, step: Length, take budget: Budget) -> Remedy {
   unknowns = adjustable_blocks(design, step)
   var system = Set<Equation>()
   for _, alignments in design.alignments.group_by(alignment => alignment.seam()) {
-    meetings = try likeliest_meetings(design, alignments, budget)
+    meetings = likeliest_meetings(design, alignments, budget) else return :gave_up
 
     // Stretches between neighboring meetings would be enough, but the rest narrow the search.
     for index, upper in meetings {
-      if not budget.has_time() { return none }
+      if not budget.has_time() { return :gave_up }
       for lower in meetings[index + 1..] {
         system.add(Equation {
           weights: unknowns.map(unknown => step * (lower.weight(unknown) - upper.weight(unknown))),
@@ -37,14 +37,15 @@ pub fn propose(design: Design, step: Length, take budget: Budget) -> List<Change
   }
 
   var proposed = List<Change>()
-  growth = try equations.solve(system.keys(), unknowns.map(unknown => unknown.steps), edit budget)
+  growth = equations.solve(system.keys(), unknowns.map(unknown => unknown.steps), edit budget)
+    else return :gave_up
   for index, unknown in unknowns {
     if growth[index] == 0 { continue }
     length = unknown.length + growth[index] * step
     proposed.push(Change { pattern: unknown.pattern, block: unknown.block, length })
   }
 
-  proposed
+  :settled(proposed)
 }
 
 fn adjustable_blocks(design: Design, step: Length) -> List<Unknown> {

@@ -58,5 +58,5 @@ test "a wide range and a long offset don't overflow the equations" {
     align 1 a with 2 a offset 1000000
     align 1 a with 2 a
     """)
-  expect propose(design, 10, Budget.new(100)) is none
+  expect propose(design, 10, Budget.new(100)) == :gave_up
 }

@@ -5,7 +5,7 @@
 // repeats than there are partners allows no others. Such strips line up wherever the cloth begins,
 // so neither their order nor a `top` line matters, and once the hub's lengths are chosen, the other
 // two patterns are independent.
-import ./changes { Change }
+import ./changes { Change, Remedy }
 import ./design { Alignment, Design, Place }
 import ./lengths { Length }
 import ./matching { Variant, variants }
@@ -14,21 +14,23 @@ import ./places { Marked, marked }
 // An alignment as the hub sees it, with the other pattern's variants by their repeats.
 type Spoke { on_hub: Place, hub_leads: Bool, by_repeat: Map<Int, List<Variant>> }
 
-// Returns none at once for a design of another kind, or one that's too large. On a short cloth the
+// Gives up at once on a design of another kind, or one that's too large. On a short cloth the
 // meetings may not be in view, so the caller checks the proposal.
-pub fn propose(design: Design, step: Length) -> List<Change>? {
+pub fn propose(design: Design, step: Length) -> Remedy {
   alignments = matching.without_copies(design)
-  hub = try hub_of(design, alignments)
-  if not alignments.all(each => matching.is_small_enough(design, each, step)) { return none }
+  hub = hub_of(design, alignments) else return :gave_up
+  if not alignments.all(each => matching.is_small_enough(design, each, step)) { return :gave_up }
   spokes = alignments.map(alignment => Spoke.new(design, alignment, hub, step))
   for variant in variants(design, spokes[0].on_hub, step) {
     changed = changes.apply(design, variant.changes)
     first = spokes[0].changes_to_suit(changed) else continue
     second = spokes[1].changes_to_suit(changed) else continue
-    return (variant.changes + first + second).sorted_by(change => (change.pattern, change.block))
+    found = variant.changes + first + second
+    return :settled(found.sorted_by(change => (change.pattern, change.block)))
   }
 
-  none
+  // A short cloth may allow lengths at which the leaders aren't met for ever.
+  :gave_up
 }
 
 fn hub_of(design: Design, alignments: [Alignment]) -> Size? {

@@ -44,7 +44,7 @@ test "finds a change just if trying every combination does" (seed: u64) {
     var design = three_patterns(edit rng)
     if round % 2 == 1 { design.warp = model.shortest_warp(design) + rng.below(4) }
     if round >= 2 { design = model.with_top(design, edit rng) }
-    if propose(design, 2) is some(found) {
+    if propose(design, 2) is :settled(found) {
       changed = changes.apply(design, found)
       expect solver.solve(changed) is :solved(_) and changed.strip_beyond_warp() is none
     } else {

@@ -6,6 +6,5 @@ test "however wide a range is, a block is tried just eight steps either way" {
     "length 400\npattern p\nblock a 60\npattern q\nblock a {60 + steps} adjustable 1 to 1000\n"
       + "strips p q\nalign p a with q a\n"
   )
-  found = propose(design, 100_000)
-  expect (found is not none) == (steps.abs() <= 8)
+  expect (propose(design, 100_000) is :settled(_)) == (steps.abs() <= 8)
 }

@@ -1,6 +1,7 @@
 import random
 import ./model
 import ./reader
+import ./solver
 
 // The solver judges each variation here, and is itself compared with the model in solver.tests.
 test "settles whatever can be settled, by the smallest single change if there is one" (seed: u64) {
