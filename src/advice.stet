@@ -1,7 +1,7 @@
 // Words the search for a remedy for the weaver.
 import ./changes { Change }
 import ./design { Design }
-import ./lengths { Length, half_unit, shown }
+import ./lengths { Length, shown }
 import ./obstacles
 import ./plan
 import ./repair
@@ -27,31 +27,11 @@ fn suggest(design: Design, trial_limit: Int) -> Text {
     return "No block is adjustable. To allow a change, write it as 'block plain 10 adjustable 8 to 12'.\n"
   }
 
-  var ruled_out: Length? = none
-  steps = repair.steps_for(design)
-  for index, step in steps {
-    match repair.settle(design, step, trial_limit) {
-      :settled(found) => return offer(design, found)
-      :impossible => ruled_out = step
-      :gave_up => {
-        // Finer steps give even more combinations, but one block can still be tried in them.
-        for finer in steps[index + 1..] {
-          remedy = repair.attempt(:one_block, design, finer, trial_limit)
-          if remedy is :settled(found) { return offer(design, found) }
-        }
-
-        // Any step that was ruled out has ruled out halves too.
-        if ruled_out is none {
-          remedy = repair.attempt(:nearby, design, half_unit, trial_limit)
-          if remedy is :settled(found) { return offer(design, found) }
-        }
-
-        return admit_giving_up(design, ruled_out)
-      }
-    }
+  match repair.search(design, trial_limit) {
+    :settled(found) => offer(design, found)
+    :impossible => "No change to the adjustable blocks settles this.\n{allow_more}"
+    :gave_up(ruled_out) => admit_giving_up(design, ruled_out)
   }
-
-  "No change to the adjustable blocks settles this.\n{allow_more}"
 }
 
 // `ruled_out` is the finest step in which every change was tried.

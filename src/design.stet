@@ -63,6 +63,8 @@ pub fn Pattern.repeat(self) -> Int {
 
 pub fn Pattern.is_adjustable(self) -> Bool { @blocks.any(block => block.leeway is not none) }
 
+pub fn Pattern.adjustable_count(self) -> Size { @blocks.count(block => block.leeway is not none) }
+
 // How far into the repeat a block begins.
 pub fn Pattern.begins(self, index: Size) -> Int {
   require index < @blocks.size

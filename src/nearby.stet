@@ -1,28 +1,28 @@
-// The last resort, for two or three small patterns with ranges of any width. It tries the lengths
-// within four steps of her own, and then within eight.
+// Lets the methods that try every combination take on small patterns with ranges of any width, by
+// cutting each range down to the lengths within reach of her own.
 import ./changes { Remedy }
 import ./design { Design, Leeway, Pattern }
 import ./hub
 import ./lengths { Length }
 import ./matching { max_adjustable, max_blocks }
 
-pub fn propose(design: Design, step: Length) -> Remedy {
+pub fn propose_for_pair(design: Design, step: Length, reach: Length) -> Remedy {
+  propose_by(design, reach, near => matching.propose(near, step, max_lengths: 2 * reach / step + 1))
+}
+
+pub fn propose_for_hub(design: Design, step: Length, reach: Length) -> Remedy {
+  propose_by(design, reach, near => hub.propose(near, step))
+}
+
+// This rules nothing out, since a length that's out of reach may still do.
+fn propose_by(design: Design, reach: Length, method: fn(Design) -> Remedy) -> Remedy {
   if not design.patterns.all(is_small) { return :gave_up }
-  for reach in [4, 8] {
-    near = within_reach(copy design, reach * step)
-    if matching.propose(near, step, max_lengths: 2 * reach + 1) is :settled(found) {
-      return :settled(found)
-    }
-
-    if hub.propose(near, step) is :settled(found) { return :settled(found) }
-  }
-
-  :gave_up
+  remedy = method(within_reach(copy design, reach))
+  if remedy is :impossible { :gave_up } else { remedy }
 }
 
 fn is_small(pattern: Pattern) -> Bool {
-  pattern.blocks.size <= max_blocks
-    and pattern.blocks.count(block => block.leeway is not none) <= max_adjustable
+  pattern.blocks.size <= max_blocks and pattern.adjustable_count() <= max_adjustable
 }
 
 fn within_reach(take design: Design, reach: Int) -> Design {

@@ -29,17 +29,13 @@ pub fn propose(design: Design, blocks: [Change], step: Length) -> Remedy {
   var search = Search { design, budget }
   furthest = moves.map(move => move.count).max() else 0
   if search.nearest(moves, 1, furthest) is some(change) { return :settled([change]) }
-  adjustable = woven(design).sum(pattern => pattern.blocks.count(block => block.leeway is not none))
+  adjustable = design.patterns.sum(pattern => pattern.adjustable_count())
   if adjustable == 1 and search.budget.has_time() { :impossible } else { :gave_up }
-}
-
-fn woven(design: Design) -> List<Pattern> {
-  design.patterns_in_use().map(index => design.patterns[index])
 }
 
 // Whether README.md promises an offer, in which case a slow machine is no reason to give up.
 fn is_promised(design: Design) -> Bool {
-  patterns = woven(design)
+  patterns = design.patterns
   blocks = patterns.flat_map(pattern => pattern.blocks)
   widths = blocks.filter_map(block => block.leeway).sum(leeway => leeway.longest - leeway.shortest)
   design.strips.size <= 24

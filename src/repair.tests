@@ -50,3 +50,15 @@ test "changes that aren't needed are left out" {
   proposed.insert(each(0..3), needed)
   expect without_needless(design, proposed) == [needed]
 }
+
+test "the last resorts are one block in finer steps, and then halves unless they're ruled out" {
+  fine: List<(Method, Length)> = [(:one_block, 25_000), (:one_block, 10)]
+  halves: List<(Method, Length)> = [
+    (:nearby_pair(200_000), 50_000),
+    (:nearby_hub(200_000), 50_000),
+    (:nearby_pair(400_000), 50_000),
+    (:nearby_hub(400_000), 50_000),
+  ]
+  expect last_resorts(none, [25_000, 10]) == fine + halves
+  expect last_resorts(50_000, [25_000, 10]) == fine
+}
