@@ -46,8 +46,8 @@ test "a plan is the best whenever it's said to be" (seed: u64) {
     design = model.with_bands(model.small_design(edit rng), edit rng)
     :solved(seams) = solver.solve(design) else continue
     made = planned(design, effort)
-    if made.is_least { expect least_cost(design) == cost_of(made) }
-    if Ties.new(design, seams).are_one_way() { expect made.is_least }
+    if made.is_best { expect least_cost(design) == cost_of(made) }
+    if Ties.new(design, seams).are_one_way() { expect made.is_best }
   }
 }
 
@@ -61,8 +61,8 @@ fn stairs(strips: Int, offset: Int) -> Design {
 }
 
 test "the best plan needs no allowance of effort at the very edge of what's promised" {
-  expect planned(stairs(6, 9), 0).is_least and planned(stairs(24, 20), 0).is_least
-  expect not planned(stairs(7, 9), 0).is_least and planned(stairs(7, 9), full_effort).is_least
+  expect planned(stairs(6, 9), 0).is_best and planned(stairs(24, 20), 0).is_best
+  expect not planned(stairs(7, 9), 0).is_best and planned(stairs(7, 9), full_effort).is_best
 }
 
 test "the cost that the search goes by is that of the marks" (seed: u64) {
@@ -77,7 +77,7 @@ test "refining finds the best plan for small cloths with strips that needn't lin
   var rng = random.new(each(0..300))
   design = model.with_bands(model.small_design(edit rng), edit rng)
   made = plan.make(design) else return
-  if not made.is_least { expect least_cost(design) == cost_of(made) }
+  if not made.is_best { expect least_cost(design) == cost_of(made) }
 }
 
 test "24 strips that needn't line up waste only what the flaws force them to" {
@@ -93,8 +93,8 @@ test "no plan that begins as she asked is better than one that's said to be the 
     design = model.with_bands(model.with_top(model.small_design(edit rng), edit rng), edit rng)
     :solved(seams) = solver.solve(design) else continue
     made = planned(design, effort)
-    if made.is_least { expect least_cost(design) == cost_of(made) }
-    if Ties.new(Design { ..design, top: none }, seams).are_one_way() { expect made.is_least }
+    if made.is_best { expect least_cost(design) == cost_of(made) }
+    if Ties.new(Design { ..design, top: none }, seams).are_one_way() { expect made.is_best }
     expect cost_of(made) <= cost_of(planned(Design { ..design, on_hand: [] }, effort))
   }
 }
@@ -102,14 +102,14 @@ test "no plan that begins as she asked is better than one that's said to be the 
 test "the best plan is still promised at the very edge of the bounds, wherever the top is" {
   (strips, offset) = each((6, 9), (24, 20))
   top = Top { place: Place { strip: each(0, 3, strips - 1), block: "b" } }
-  expect planned(Design { ..stairs(strips, offset), top }, 0).is_least
+  expect planned(Design { ..stairs(strips, offset), top }, 0).is_best
 }
 
 test "refining finds the best plan that begins as she asked, for small cloths" {
   var rng = random.new(each(0..300))
   design = model.with_bands(model.with_top(model.small_design(edit rng), edit rng), edit rng)
   made = plan.make(design) else return
-  if not made.is_least { expect least_cost(design) == cost_of(made) }
+  if not made.is_best { expect least_cost(design) == cost_of(made) }
 }
 
 test "the one band that 18 stairs ask for is enough once it's woven" {

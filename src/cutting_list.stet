@@ -49,10 +49,10 @@ fn conclusion(design: Design, plan: Plan) -> Text {
     "{sum_on_hand(design, totals)} + {design.measure(totals.woven)} woven"
   }
 
-  "\nIn all: {sum}\n{verdict(design.has_one_band_each(), plan.is_least)}\n"
+  "\nIn all: {sum}\n{verdict(design.has_one_band_each(), plan.is_best)}\n"
 }
 
-table verdict(has_one_band_each: Bool, is_least: Bool) -> Str {
+table verdict(has_one_band_each: Bool, is_best: Bool) -> Str {
   true  | true  => "No other way to cut needs less weaving."
   true  | false => "This is the least weaving found. Not every choice of starting points was tried."
   false | true  => "This is the best way to cut."

@@ -14,8 +14,8 @@ import ./solver { Seam }
 import ./spans { Span }
 import ./ties { Ties }
 
-// `is_least` says that no other starts need less weaving. If it's false, that isn't known.
-pub data Layout { starts: List<Int>, is_least: Bool }
+// `is_best` says that no other starts need less weaving. If it's false, that isn't known.
+pub data Layout { starts: List<Int>, is_best: Bool }
 
 // Starts for the strips so far. Those from `group` on may slide later by any amount below `room`.
 pub data Candidate { starts: List<Int>, group: Size, room: Int }
@@ -27,7 +27,7 @@ pub data Beam { candidates: List<Candidate>, is_exhaustive: Bool }
 // A cloth with more strips or more links keeps fewer candidates, so that it takes no longer.
 pub fn beam_width(seams: [Seam]) -> Int {
   strips = seams.size + 1
-  choices = 1 + seams.sum(seam => if seam is :tied(links) { links.size } else { 0 })
+  choices = 1 + solver.link_count(seams)
   max(min(400_000 / strips.pow(2), 20_000_000 / (strips * choices)), 8)
 }
 
@@ -37,9 +37,9 @@ pub fn choose(design: Design, seams: [Seam], width: Int) -> Layout {
 
 pub fn choose_after(design: Design, seams: [Seam], beam: Beam) -> Layout {
   starts = beam.candidates[0].starts
-  is_least = beam.is_exhaustive or waste(design, starts) == 0
-  if is_least or not is_promised(design, seams) { return Layout { starts, is_least } }
-  Layout { starts: interleaving.least_starts(design, seams, starts), is_least: true }
+  is_best = beam.is_exhaustive or waste(design, starts) == 0
+  if is_best or not is_promised(design, seams) { return Layout { starts, is_best } }
+  Layout { starts: interleaving.least_starts(design, seams, starts), is_best: true }
 }
 
 // Whether README.md promises the least weaving.

@@ -13,8 +13,8 @@ test "the starts are allowed, and are the best whenever they're said to be" (see
     for width in [1, beam_width(seams)] {
       layout = choose(design, seams, width)
       expect allowed.has(layout.starts)
-      if layout.is_least { expect least == model.least_weaving(design, layout.starts) }
-      if width > 1 and seams.all(seam => seam is :tied(_)) { expect layout.is_least }
+      if layout.is_best { expect least == model.least_weaving(design, layout.starts) }
+      if width > 1 and seams.all(seam => seam is :tied(_)) { expect layout.is_best }
     }
   }
 }
@@ -99,7 +99,7 @@ test "up to six strips that are fixed in one way or not at all get the least wea
     for width in [1, beam_width(seams)] {
       layout = choose(design, seams, width)
       expect allowed.has(layout.starts) and least == waste(design, layout.starts)
-      expect layout.is_least
+      expect layout.is_best
     }
   }
 }

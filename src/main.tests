@@ -134,8 +134,8 @@ test "the page says that no way needs less weaving just when that's known" (seed
   var rng = random.new(seed)
   design = model.small_design(edit rng)
   made = plan.make(design) else return
-  expect answer(design).1.contains("No other way to cut needs less weaving.") == made.is_least
-  if made.is_least {
+  expect answer(design).1.contains("No other way to cut needs less weaving.") == made.is_best
+  if made.is_best {
     least = model.all_layouts(design).map(starts => model.least_weaving(design, starts)).min()
     expect least == made.totals().woven
   }

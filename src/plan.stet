@@ -13,7 +13,7 @@ import ./supply { Allotment, Supply, supplies_of }
 pub data Plan {
   bands: List<Band>,  // in the order of the page
   marks: List<Int>,   // for each strip, where its piece begins, from its band's first repeat
-  is_least: Bool,     // whether it's known that no other plan is better
+  is_best: Bool,      // whether it's known that no other plan is better
 }
 
 // Returns none if the alignments conflict, with each other or with the `top` line.
@@ -67,10 +67,10 @@ pub fn make(design: Design, effort: Int = allotting.full_effort) -> Plan? {
   }
 
   :solved(seams) = solver.solve(design) else return none
-  (loads, is_least) = propose(design, seams, effort)
+  (loads, is_best) = propose(design, seams, effort)
   bands = mark_bands(design, loads)
   by_strip = bands.flat_map(band => band.cuts.map(cut => (cut.strip, band.start() + cut.from)))
-  plan = Plan { bands, marks: by_strip.sorted().map(((_, mark)) => mark), is_least }
+  plan = Plan { bands, marks: by_strip.sorted().map(((_, mark)) => mark), is_best }
 
   if not plan.has_one_piece_per_strip(design) { panic("a strip doesn't have exactly one piece") }
   if not plan.has_her_bands(design) { panic("the bands on hand aren't those of the design") }
@@ -99,7 +99,7 @@ type Load { stock: Stock, pieces: List<Piece> }
 fn propose(design: Design, seams: [Seam], effort: Int) -> (List<Load>, Bool) {
   if design.has_one_band_each() {
     chosen = layout.choose(design, seams, layout.beam_width(seams))
-    return (one_load_each(design, chosen.starts), chosen.is_least)
+    return (one_load_each(design, chosen.starts), chosen.is_best)
   }
 
   choice = allotting.choose(design, seams, effort)

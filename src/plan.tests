@@ -23,7 +23,7 @@ test "a wide design that's known to be workable gets a plan" (seed: u64) {
   expect design.alignments.all(alignment => model.lines_up(design, alignment, plan.marks))
 
   // The model tries every order of the pieces, which is too slow for more of them.
-  if plan.is_least and starts.size <= 6 {
+  if plan.is_best and starts.size <= 6 {
     expect plan.totals().woven <= model.least_weaving(design, starts)
   }
 }

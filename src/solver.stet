@@ -22,6 +22,10 @@ pub fn Link.right_starts(self) -> List<Span> { @starts.map(span => span.shifted(
 
 pub type Seam = free | tied(List<Link>)
 
+pub fn link_count(seams: [Seam]) -> Int {
+  seams.sum(seam => if seam is :tied(links) { links.size } else { 0 })
+}
+
 // A seam that can't be crossed, or the strip that can't begin as the `top` line says.
 pub type Snag = seam(Size) | top(Size)
 

@@ -38,9 +38,7 @@ pub fn Ties.leftwards_from(self, strip: Size) -> List<Seam> {
 
 pub fn Ties.group_of(self, strip: Size) -> Size { @groups[strip] }
 
-pub fn Ties.link_count(self) -> Int {
-  @seams.sum(seam => if seam is :tied(links) { links.size } else { 0 })
-}
+pub fn Ties.link_count(self) -> Int { solver.link_count(@seams) }
 
 // Whether each strip's start leaves each of its neighbors just one.
 pub fn Ties.are_one_way(self) -> Bool {
