@@ -7,12 +7,11 @@ import random
 import ./cutting { Piece }
 import ./design { Design }
 import ./filling
-import ./layout { Beam, Candidate, Layout }
+import ./layout { Beam, Candidate }
 import ./packing
 import ./refining { Refiner }
-import ./reusing
 import ./solver { Seam }
-import ./supply { Allotment, Sharing, Supply, supplies_of }
+import ./supply { Allotment, Sharing, Supply, cheapest, supplies_of }
 import ./ties { Ties }
 
 // `is_best` says that no other plan costs less. If it's false, that isn't known.
@@ -21,16 +20,17 @@ pub data Choice { allotment: Allotment, is_best: Bool }
 // Roughly how many times each stage of the search may try a piece on a band.
 pub const full_effort = 20_000_000
 
-// What doesn't depend on the bands.
-type Search { seams: [Seam], ties: Ties, beam: Beam, width: Int, effort: Int }
+type Search { ties: read Ties, beam: read Beam, effort: Int }
 
-pub fn choose(design: Design, seams: [Seam], effort: Int) -> Choice {
-  ties = Ties.new(design, seams)
-
+// How wide a beam `choose` needs.
+pub fn beam_width(design: Design, seams: [Seam], ties: Ties) -> Int {
   // If there's just one way, the candidates only divide up the first strip's starts.
   may_be_promised = ties.are_one_way() and design.strips.size <= 24
-  width = if may_be_promised { Int.max_value() } else { layout.beam_width(seams) }
-  Search { seams, ties, beam: layout.search(design, seams, width), width, effort }.choose(design)
+  if may_be_promised { Int.max_value() } else { layout.beam_width(seams) }
+}
+
+pub fn choose(design: Design, ties: Ties, beam: Beam, effort: Int) -> Choice {
+  Search { ties, beam, effort }.choose(design)
 }
 
 fn Search.choose(self, design: Design) -> Choice {
@@ -45,9 +45,7 @@ fn Search.choose(self, design: Design) -> Choice {
   }
 
   filled = layouts.map(starts => allot(design, supplies, starts, filling.fill))
-  var allotment = @refined(design, supplies, filled)
-  if not design.on_hand.is_empty() { allotment = @or_earlier_plan(design, supplies, allotment) }
-  Choice { allotment, is_best: false }
+  Choice { allotment: @refined(design, supplies, filled), is_best: false }
 }
 
 // Whether README.md promises the best plan, in which case the effort has no limit.
@@ -103,50 +101,6 @@ fn Search.steps_per_round(self, design: Design) -> Int {
   min(2 * @effort / step_size, (100 * (strips + bands)).saturating_mul(strips * strips))
 }
 
-fn cheapest(allotments: [Allotment]) -> Allotment {
-  allotments.min_by(each => each.sharing.cost) else panic("the solver allows some starts")
-}
-
-// What was found has to match the plan that she'd get without her `have` lines, both as it stands
-// and with her bands in place of its new ones, since she may have woven them for that very plan.
-fn Search.or_earlier_plan(
-  self,
-  design: Design,
-  supplies: [Supply],
-  take found: Allotment,
-) -> Allotment {
-  bare = Design { ..design, on_hand: [] }
-  searched = after_those_on_hand(design, supplies, @choose(bare).allotment)
-
-  // With no warp either, her plan wouldn't come from this search, and may be better or worse.
-  earlier = if bare.has_one_band_each() {
-    starts = @layout_for_one_band_each(bare).starts
-    after_those_on_hand(design, supplies, allot(bare, supplies_of(bare), starts, filling.fill))
-  } else {
-    searched
-  }
-
-  best = cheapest([found, searched, earlier])
-  reused = reusing.reuse(design, supplies, earlier)
-  if reused.sharing.cost.weaving() < best.sharing.cost.weaving() { reused } else { best }
-}
-
-// The beam is slow to find, so it's used again if it has the usual width.
-fn Search.layout_for_one_band_each(self, design: Design) -> Layout {
-  usual = layout.beam_width(@seams)
-  if @width != usual { return layout.choose(design, @seams, usual) }
-  layout.choose_after(design, @seams, @beam)
-}
-
-// Renumbers the bands of an allotment that was made with none on hand.
-fn after_those_on_hand(design: Design, supplies: [Supply], take allotment: Allotment) -> Allotment {
-  for edit pick in allotment.sharing.picks {
-    pick.band += supplies[design.strips[pick.strip]].on_hand.size
-  }
-
-  allotment
-}
-
 fn flaw_count(design: Design) -> Int { design.on_hand.sum(band => band.flaws.size) }
 
 // How many layouts there's time to fill the bands for. Even the smallest takes some setting up.
@@ -180,6 +134,11 @@ fn layouts_to_try(
   }
 
   layouts.keys()
+}
+
+// Cuts pieces with these starts from each band in turn, with no search.
+pub fn fill(design: Design, starts: [Int]) -> Allotment {
+  allot(design, supplies_of(design), starts, filling.fill)
 }
 
 fn allot(

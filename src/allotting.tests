@@ -2,24 +2,30 @@ import random
 import ./design { OnHand, Place, Top }
 import ./model
 import ./plan { Plan }
+import ./planner
 import ./reader
 
 // New bands, weaving and what's used on hand, as the marks have them.
-fn cost_of(made: Plan) -> (Int, Int, Int) {
+pub fn cost_of(made: Plan) -> (Int, Int, Int) {
   totals = made.totals()
   (made.bands.count(band => band.on_hand is none), totals.woven, totals.on_hand - totals.left)
 }
 
-fn planned(design: Design, effort: Int) -> Plan {
+pub fn planned(design: Design, effort: Int) -> Plan {
   plan.make(design, effort) else panic("the design is workable")
 }
 
-test "a plan is never worse than without the bands on hand" (seed: u64) {
-  var rng = random.new(seed)
-  design = model.with_bands(model.workable_design(edit rng).0, edit rng)
-  effort = rng.below(3_000)
-  bare = Design { ..design, on_hand: [] }
-  expect cost_of(planned(design, effort)) <= cost_of(planned(bare, effort))
+fn least_cost(design: Design) -> (Int, Int, Int)? {
+  model.all_layouts(design).map(starts => model.least_cost(design, starts)).min()
+}
+
+// Five bands with ten flaws, for strips that each lie `offset` below the last.
+pub fn stairs(strips: Int, offset: Int) -> Design {
+  reader.read_design(
+    "length 300\nhem 2\nwarp 1500\npattern p\nblock a 8\nblock b 32\nstrips {"p ".repeat(strips)}\n"
+      + "align p a with p a offset {offset}\n"
+      + "have p 1100 from 3\nflaw 320 to 331\nflaw 700 to 704\n".repeat(5)
+  )
 }
 
 test "the cloth's top moves to where a piece just fits between two flaws" {
@@ -36,10 +42,6 @@ test "the cloth's top moves to where a piece just fits between two flaws" {
   expect made.marks == [7_550_000] and cost_of(made) == (0, 0, 17_150_000)
 }
 
-fn least_cost(design: Design) -> (Int, Int, Int)? {
-  model.all_layouts(design).map(starts => model.least_cost(design, starts)).min()
-}
-
 test "a plan is the best whenever it's said to be" (seed: u64) {
   var rng = random.new(seed)
   for effort in [0, 300, 3_000] {
@@ -51,15 +53,6 @@ test "a plan is the best whenever it's said to be" (seed: u64) {
   }
 }
 
-// Five bands with ten flaws, for strips that each lie `offset` below the last.
-fn stairs(strips: Int, offset: Int) -> Design {
-  reader.read_design(
-    "length 300\nhem 2\nwarp 1500\npattern p\nblock a 8\nblock b 32\nstrips {"p ".repeat(strips)}\n"
-      + "align p a with p a offset {offset}\n"
-      + "have p 1100 from 3\nflaw 320 to 331\nflaw 700 to 704\n".repeat(5)
-  )
-}
-
 test "the best plan needs no allowance of effort at the very edge of what's promised" {
   expect planned(stairs(6, 9), 0).is_best and planned(stairs(24, 20), 0).is_best
   expect not planned(stairs(7, 9), 0).is_best and planned(stairs(7, 9), full_effort).is_best
@@ -69,7 +62,7 @@ test "the cost that the search goes by is that of the marks" (seed: u64) {
   var rng = random.new(seed)
   design = model.with_bands(model.workable_design(edit rng).0, edit rng)
   :solved(seams) = solver.solve(design) else panic("the design is workable")
-  cost = choose(design, seams, 3_000).allotment.sharing.cost
+  cost = planner.choose(design, seams, 3_000).allotment.sharing.cost
   expect (cost.new_bands, cost.woven, cost.used) == cost_of(planned(design, 3_000))
 }
 
@@ -110,45 +103,4 @@ test "refining finds the best plan that begins as she asked, for small cloths" {
   design = model.with_bands(model.with_top(model.small_design(edit rng), edit rng), edit rng)
   made = plan.make(design) else return
   if not made.is_best { expect least_cost(design) == cost_of(made) }
-}
-
-test "the one band that 18 stairs ask for is enough once it's woven" {
-  file = "length 180\nhem 2\npattern p\nblock a 8\nblock b 13\nstrips {"p ".repeat(18)}\n"
-    + "align p a with p a offset 8\n"
-  expect cost_of(planned(reader.read_design(file), full_effort)) == (1, 331_500_000, 0)
-  expect cost_of(planned(reader.read_design("{file}have p 3315"), full_effort))
-    == (0, 0, 331_500_000)
-}
-
-// Weaves some or all of the plan's bands, perhaps a bit long, and plans again with them on hand.
-fn expect_only_the_rest_woven(design: Design, effort: Int, edit rng: random.Rng) {
-  var bands = planned(design, effort).bands
-  rng.shuffle(edit bands)
-  rest = bands.split_off(if rng.chance(0.5) { bands.size } else { rng.between(1, bands.size) })
-  on_hand = bands.map(band => {
-    extra = if rng.chance(0.7) { 0 } else { rng.below(3 * design.length) }
-    OnHand { pattern: band.pattern, length: band.totals.woven + extra }
-  })
-
-  (new_bands, woven, _) = cost_of(planned(Design { ..design, on_hand }, effort))
-  expect (new_bands, woven) <= (Int(rest.size), rest.sum(band => band.totals.woven))
-}
-
-test "with some of a plan's bands on hand, she weaves at most the rest" (seed: u64) {
-  var rng = random.new(seed)
-  has_top = rng.chance(0.3)
-  var design = model.workable_design(edit rng, has_top).0
-  if rng.chance(0.6) {
-    design.warp = model.shortest_warp(design) + rng.below(4 * design.length)
-  }
-
-  effort = [0, 300, 3_000][rng.below(3)]
-  expect_only_the_rest_woven(design, effort, edit rng)
-}
-
-test "with some of the bands for a wide cloth of stairs, she weaves at most the rest" (seed: u64) {
-  var rng = random.new(seed)
-  var design = Design { ..stairs(rng.between(7, 24), rng.between(1, 39)), on_hand: [] }
-  if rng.chance(0.4) { design.warp = none }
-  expect_only_the_rest_woven(design, 3_000, edit rng)
 }

@@ -31,11 +31,8 @@ pub fn beam_width(seams: [Seam]) -> Int {
   max(min(400_000 / strips.pow(2), 20_000_000 / (strips * choices)), 8)
 }
 
-pub fn choose(design: Design, seams: [Seam], width: Int) -> Layout {
-  choose_after(design, seams, search(design, seams, width))
-}
-
-pub fn choose_after(design: Design, seams: [Seam], beam: Beam) -> Layout {
+// Takes the beam that `search` found.
+pub fn choose(design: Design, seams: [Seam], beam: Beam) -> Layout {
   starts = beam.candidates[0].starts
   is_best = beam.is_exhaustive or waste(design, starts) == 0
   if is_best or not is_promised(design, seams) { return Layout { starts, is_best } }

@@ -2,6 +2,10 @@ import random
 import ./model
 import ./reader
 
+fn choose_with_width(design: Design, seams: [Seam], width: Int) -> Layout {
+  choose(design, seams, search(design, seams, width))
+}
+
 test "the starts are allowed, and are the best whenever they're said to be" (seed: u64) {
   var rng = random.new(seed)
   for round in 0..8 {
@@ -11,7 +15,7 @@ test "the starts are allowed, and are the best whenever they're said to be" (see
     allowed = model.all_layouts(design)
     least = allowed.map(starts => model.least_weaving(design, starts)).min()
     for width in [1, beam_width(seams)] {
-      layout = choose(design, seams, width)
+      layout = choose_with_width(design, seams, width)
       expect allowed.has(layout.starts)
       if layout.is_best { expect least == model.least_weaving(design, layout.starts) }
       if width > 1 and seams.all(seam => seam is :tied(_)) { expect layout.is_best }
@@ -22,7 +26,7 @@ test "the starts are allowed, and are the best whenever they're said to be" (see
 test "strips that needn't line up are cut with no waste" {
   design = reader.read_design("length 103\npattern p\nblock a 7\nblock b 30\nstrips p p p p p p")
   :solved(seams) = solver.solve(design) else panic("nothing was asked")
-  expect waste(design, choose(design, seams, 1).starts) == 0
+  expect waste(design, choose_with_width(design, seams, 1).starts) == 0
 }
 
 test "strips that needn't line up follow the one that the top names, wherever it is" {
@@ -30,7 +34,7 @@ test "strips that needn't line up follow the one that the top names, wherever it
     "length 103\npattern p\nblock a 7\nblock b 30\nstrips p p p p p p\ntop {each(1..=6)} a"
   )
   :solved(seams) = solver.solve(design) else panic("no alignment was asked")
-  expect waste(design, choose(design, seams, 1).starts) == 0
+  expect waste(design, choose_with_width(design, seams, 1).starts) == 0
 }
 
 test "two tops that give the same pieces on their left are both tried on their right" {
@@ -52,7 +56,7 @@ test "two tops that give the same pieces on their left are both tried on their r
     top 3 a
     """)
   :solved(seams) = solver.solve(design) else panic("the design is workable")
-  expect choose(design, seams, 8).starts[3] == 0
+  expect choose_with_width(design, seams, 8).starts[3] == 0
 }
 
 // Up to six strips, of which about half the neighbors are aligned, with very short repeats.
@@ -97,7 +101,7 @@ test "up to six strips that are fixed in one way or not at all get the least wea
     allowed = model.all_layouts(design)
     least = allowed.map(starts => waste(design, starts)).min()
     for width in [1, beam_width(seams)] {
-      layout = choose(design, seams, width)
+      layout = choose_with_width(design, seams, width)
       expect allowed.has(layout.starts) and least == waste(design, layout.starts)
       expect layout.is_best
     }

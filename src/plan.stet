@@ -4,8 +4,7 @@ import ./allotting
 import ./cutting { Band, Piece, Totals }
 import ./design { Design, Top }
 import ./inspection { sewn }
-import ./layout
-import ./ordering
+import ./planner
 import ./solver { Seam }
 import ./stock { Stock }
 import ./supply { Allotment, Supply, supplies_of }
@@ -97,25 +96,9 @@ type Load { stock: Stock, pieces: List<Piece> }
 
 // Also returns whether these loads are known to be the best.
 fn propose(design: Design, seams: [Seam], effort: Int) -> (List<Load>, Bool) {
-  if design.has_one_band_each() {
-    chosen = layout.choose(design, seams, layout.beam_width(seams))
-    return (one_load_each(design, chosen.starts), chosen.is_best)
-  }
-
-  choice = allotting.choose(design, seams, effort)
+  choice = planner.choose(design, seams, effort)
   loads = supplies_of(design).flat_map(supply => loads_of(design, supply, choice.allotment))
   (loads, choice.is_best)
-}
-
-fn one_load_each(design: Design, starts: [Int]) -> List<Load> {
-  var loads = List<Load>()
-  for pattern, supply in supplies_of(design) {
-    (stock, pieces) = (supply.to_weave, layout.pieces_of(design, starts, pattern))
-    if pieces.is_empty() { continue }
-    loads.push(Load { stock, pieces: ordering.best_order(pieces, stock.repeat, stock.cut_length) })
-  }
-
-  loads
 }
 
 // One pattern's bands as the page lists them: those on hand, and then new ones, longest first.

@@ -1,14 +1,25 @@
-// Saves weaving by cutting all the pieces of a new band from one that's on hand.
+// Fits a plan that was made with no bands on hand to a design that has some. It saves weaving by
+// cutting all the pieces of a new band from one that's on hand.
 import ./design { Design }
 import ./stock { Stock }
-import ./supply { Allotment, Pick, Sharing, Supply }
+import ./supply { Allotment, Pick, Sharing, supplies_of }
+
+// Renumbers the bands of an allotment that was made with none on hand.
+pub fn after_those_on_hand(design: Design, take allotment: Allotment) -> Allotment {
+  supplies = supplies_of(design)
+  for edit pick in allotment.sharing.picks {
+    pick.band += supplies[design.strips[pick.strip]].on_hand.size
+  }
+
+  allotment
+}
 
 // The allotment has to use only new bands. The longest choose first, which saves the most unless a
 // band on hand has a `from` or a flaw, since whatever has room for one has room for a shorter one.
-pub fn reuse(design: Design, supplies: [Supply], allotment: Allotment) -> Allotment {
+pub fn reuse(design: Design, allotment: Allotment) -> Allotment {
   starts = allotment.starts
   var sharing = Sharing {}
-  for pattern, supply in supplies {
+  for pattern, supply in supplies_of(design) {
     picks = allotment.sharing.picks.filter(pick => design.strips[pick.strip] == pattern)
     runs = picks.group_by(pick => pick.band).values()
     var unused = List.filled_by(supply.on_hand.size, band => band)

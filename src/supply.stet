@@ -54,3 +54,7 @@ pub data Sharing { picks: List<Pick> = [], cost: Cost = Cost {} }
 
 // A sharing of the whole cloth, whose strips have these starts.
 pub data Allotment { starts: List<Int>, sharing: Sharing }
+
+pub fn cheapest(allotments: [Allotment]) -> Allotment {
+  allotments.min_by(each => each.sharing.cost) else panic("the solver allows some starts")
+}
