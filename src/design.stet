@@ -120,6 +120,26 @@ pub fn Design.pattern_of(self, strip: Size) -> read Pattern { @patterns[@strips[
 // The patterns that are on some strip, in order. The others are *spare*.
 pub fn Design.patterns_in_use(self) -> List<Size> { Set.of(@strips).keys().sorted() }
 
+// The alignments, but for those that ask the same of the same patterns as an earlier one.
+pub fn Design.distinct_alignments(self) -> List<Alignment> {
+  var kept = List<Alignment>()
+  for alignment in @alignments {
+    is_copy = kept.any(other => {
+      @are_alike(other.leader, alignment.leader)
+        and @are_alike(other.partner, alignment.partner)
+        and other.offset == alignment.offset
+    })
+
+    if not is_copy { kept.push(alignment) }
+  }
+
+  kept
+}
+
+fn Design.are_alike(self, a: Place, b: Place) -> Bool {
+  @strips[a.strip] == @strips[b.strip] and a.block == b.block and a.point == b.point
+}
+
 // How many times its partner's repeat a leader's may be. The solver lists each way that they can
 // meet, and would run out of memory.
 pub const max_ratio = 100_000

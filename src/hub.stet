@@ -8,8 +8,8 @@
 import ./changes { Change, Remedy }
 import ./design { Alignment, Design, Place }
 import ./lengths { Length }
-import ./matching { Variant, variants }
 import ./places { Marked, marked }
+import ./variants { Variant }
 
 // An alignment as the hub sees it, with the other pattern's variants by their repeats.
 type Spoke { on_hub: Place, hub_leads: Bool, by_repeat: Map<Int, List<Variant>> }
@@ -17,11 +17,11 @@ type Spoke { on_hub: Place, hub_leads: Bool, by_repeat: Map<Int, List<Variant>> 
 // Gives up at once on a design of another kind, or one that's too large. On a short cloth the
 // meetings may not be in view, so the caller checks the proposal.
 pub fn propose(design: Design, step: Length) -> Remedy {
-  alignments = matching.without_copies(design)
+  alignments = design.distinct_alignments()
   hub = hub_of(design, alignments) else return :gave_up
-  if not alignments.all(each => matching.is_small_enough(design, each, step)) { return :gave_up }
+  if not alignments.all(each => variants.are_few_enough(design, each, step)) { return :gave_up }
   spokes = alignments.map(alignment => Spoke.new(design, alignment, hub, step))
-  for variant in variants(design, spokes[0].on_hub, step) {
+  for variant in variants.of(design, spokes[0].on_hub, step) {
     changed = changes.apply(design, variant.changes)
     first = spokes[0].changes_to_suit(changed) else continue
     second = spokes[1].changes_to_suit(changed) else continue
@@ -44,7 +44,7 @@ fn Spoke.new(design: Design, alignment: Alignment, hub: Size, step: Length) -> S
   Alignment { leader, partner, .. } = alignment
   hub_leads = design.strips[leader.strip] == hub
   (on_hub, other) = if hub_leads { (leader, partner) } else { (partner, leader) }
-  by_repeat = variants(design, other, step).group_by(variant => variant.marked.repeat)
+  by_repeat = variants.of(design, other, step).group_by(variant => variant.marked.repeat)
   Spoke { on_hub, hub_leads, by_repeat }
 }
 

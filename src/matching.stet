@@ -7,27 +7,11 @@
 // the leader after that, until the cloth is filled or nothing is left. A `top` line then has to be
 // met by that pair of neighbors, on the side that has its strip's pattern.
 import ./changes { Change, Remedy }
-import ./design { Alignment, Block, Design, Place }
+import ./design { Alignment, Design }
 import ./lengths { Length }
-import ./places { Marked, MarkedBlock, both_in_view, marked }
+import ./places { Marked, MarkedBlock, both_in_view }
 import ./spans { Span }
-
-// These limit the work, so that it needs no deadline. The last allows for a cloth of 400 that has a
-// leader every 0.5.
-pub const max_blocks = 8
-pub const max_adjustable = 4
-const usual_lengths = 9  // for each adjustable block
-const max_leaders_on_cloth = 800
-
-// A pattern with one choice of lengths. `top` has its blocks that a `top` line names.
-pub data Variant { changes: List<Change>, marked: Marked, top: Marked? }
-
-// Whether the cloth may begin at any of these distances past this marked block's point.
-fn Variant.may_begin(self, block: Size, tops: Span) -> Bool {
-  Marked { repeat, blocks } = @top else return true
-  Span { from, to } = tops.shifted(@marked.blocks[block].point)
-  blocks.any(each => (each.point - from).floor_mod(repeat) < to - from)
-}
+import ./variants { Variant, usual_lengths }
 
 // The block of a variant that's to be in the topmost meeting on the cloth.
 type Anchor { variant: Size, block: Size }
@@ -37,10 +21,10 @@ type Matcher { leading: List<Variant>, following: List<Variant>, offset: Int, cl
 // Gives up at once on a design of another kind, or one that's too large.
 pub fn propose(design: Design, step: Length, max_lengths: Int = usual_lengths) -> Remedy {
   alignment = sole_alignment(design) else return :gave_up
-  if not is_small_enough(design, alignment, step, max_lengths) { return :gave_up }
+  if not variants.are_few_enough(design, alignment, step, max_lengths) { return :gave_up }
   var matcher = Matcher {
-    leading: variants(design, alignment.leader, step),
-    following: variants(design, alignment.partner, step),
+    leading: variants.of(design, alignment.leader, step),
+    following: variants.of(design, alignment.partner, step),
     offset: alignment.offset,
     cloth_length: design.length,
   }
@@ -53,90 +37,8 @@ pub fn propose(design: Design, step: Length, max_lengths: Int = usual_lengths) -
 
 // The alignment between two different patterns of which all the others are copies.
 fn sole_alignment(design: Design) -> Alignment? {
-  [only] = without_copies(design) else return none
+  [only] = design.distinct_alignments() else return none
   if design.strips[only.leader.strip] != design.strips[only.partner.strip] { only } else { none }
-}
-
-// The alignments, but for those that ask the same of the same patterns as an earlier one.
-pub fn without_copies(design: Design) -> List<Alignment> {
-  var kept = List<Alignment>()
-  for alignment in design.alignments {
-    is_copy = kept.any(other => {
-      is_alike(design, other.leader, alignment.leader)
-        and is_alike(design, other.partner, alignment.partner)
-        and other.offset == alignment.offset
-    })
-
-    if not is_copy { kept.push(alignment) }
-  }
-
-  kept
-}
-
-fn is_alike(design: Design, a: Place, b: Place) -> Bool {
-  design.strips[a.strip] == design.strips[b.strip] and a.block == b.block and a.point == b.point
-}
-
-// The place that a `top` line names, if it's on an aligned strip with the pattern of this side.
-fn top_on(design: Design, side: Place) -> Place? {
-  place = try design.top?.place
-  is_aligned = design.alignments.any(each => each.seam() <= place.strip <= each.seam() + 1)
-  if is_aligned and design.strips[place.strip] == design.strips[side.strip] { place } else { none }
-}
-
-pub fn is_small_enough(
-  design: Design,
-  alignment: Alignment,
-  step: Length,
-  max_lengths: Int = usual_lengths,
-) -> Bool {
-  max_anchors = max_blocks * max_lengths.pow(max_adjustable)
-  for place in [alignment.leader, alignment.partner] {
-    var count: Int = marked(design, place).blocks.size
-    if top_on(design, place) is some(top) { count = max(count, marked(design, top).blocks.size) }
-    for block in design.pattern_of(place.strip).blocks {
-      (shorter, longer) = block.steps_of_leeway(step)
-      choices = shorter + 1 + longer
-      count *= choices
-      if choices > max_lengths or count > max_anchors { return false }
-    }
-  }
-
-  shortest_repeat = design.pattern_of(alignment.leader.strip).blocks
-    .sum(block => block.leeway?.shortest else block.length)
-  design.length * marked(design, alignment.leader).blocks.size
-    <= max_leaders_on_cloth * shortest_repeat
-}
-
-// The variants that the warp has room for. Those that change least come first.
-pub fn variants(design: Design, place: Place, step: Length) -> List<Variant> {
-  pattern = design.strips[place.strip]
-  var choices: List<List<Change>> = [[]]
-  for block, given in design.patterns[pattern].blocks {
-    (shorter, longer) = given.steps_of_leeway(step)
-    var with_block = List<List<Change>>()
-    for steps in -shorter..=longer {
-      if steps == 0 { continue }
-      change = Change { pattern, block, length: given.length + steps * step }
-      with_block.append(choices.map(earlier => earlier + [change]))
-    }
-
-    choices.append(with_block)
-  }
-
-  if design.warp is not none {
-    choices.retain(choice => changes.apply(design, choice).strip_beyond_warp() is none)
-  }
-
-  top = top_on(design, place)
-  choices.sorted_by(choice => (choice.size, changes.amount(design, choice))).map(choice => {
-    changed = changes.apply(design, choice)
-    Variant {
-      changes: choice,
-      marked: marked(changed, place),
-      top: top.map(at => marked(changed, at)),
-    }
-  })
 }
 
 fn anchors(all: [Variant]) -> List<Anchor> {
@@ -160,18 +62,6 @@ fn Matcher.drop_unseen(edit self) {
 
 fn one_of_each_length(all: [Variant]) -> List<MarkedBlock> {
   Map.of(all.flat_map(variant => variant.marked.blocks), block => (block.length, block)).values()
-}
-
-// Whether a marked block can be in view together with one of these that's `offset` below it.
-fn Variant.may_be_seen_with(self, others: [MarkedBlock], offset: Int, cloth_length: Int) -> Bool {
-  for index, block in @marked.blocks {
-    for other in others {
-      tops = both_in_view(block, other, offset, cloth_length) else continue
-      if @may_begin(index, tops.shifted(-block.point)) { return true }
-    }
-  }
-
-  false
 }
 
 // The `met` leaders from each of these anchors on are spaced alike, and all have partners beside

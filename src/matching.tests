@@ -1,5 +1,5 @@
 import random
-import ./design { Leeway, Pattern, Point }
+import ./design { Block, Leeway, Pattern, Place, Point }
 import ./model
 import ./reader
 import ./solver
@@ -67,7 +67,8 @@ test "takes on the largest design that's promised" {
   design = reader.read_design(
     "length 400\npattern p\n{blocks}pattern q\n{blocks}strips {"p q ".repeat(12)}\nalign q a with p a"
   )
-  expect sole_alignment(design) is some(alignment) and is_small_enough(design, alignment, 50_000)
+  expect sole_alignment(design) is some(alignment)
+    and variants.are_few_enough(design, alignment, 50_000)
 }
 
 // Each of a leader's lengths would be tried with each of its partner's, all the way down the cloth.

@@ -4,7 +4,8 @@ import ./changes { Remedy }
 import ./design { Design, Leeway, Pattern }
 import ./hub
 import ./lengths { Length }
-import ./matching { max_adjustable, max_blocks }
+import ./matching
+import ./variants { max_adjustable, max_blocks }
 
 pub fn propose_for_pair(design: Design, step: Length, reach: Length) -> Remedy {
   propose_by(design, reach, near => matching.propose(near, step, max_lengths: 2 * reach / step + 1))
