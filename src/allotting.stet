@@ -9,6 +9,7 @@ import ./design { Design }
 import ./filling
 import ./layout { Beam, Candidate }
 import ./packing
+import ./promises
 import ./refining { Refiner }
 import ./solver { Seam }
 import ./supply { Allotment, Sharing, Supply, cheapest, supplies_of }
@@ -20,51 +21,35 @@ pub data Choice { allotment: Allotment, is_best: Bool }
 // Roughly how many times each stage of the search may try a piece on a band.
 pub const full_effort = 20_000_000
 
-type Search { ties: read Ties, beam: read Beam, effort: Int }
-
 // How wide a beam `choose` needs.
 pub fn beam_width(design: Design, seams: [Seam], ties: Ties) -> Int {
   // If there's just one way, the candidates only divide up the first strip's starts.
-  may_be_promised = ties.are_one_way() and design.strips.size <= 24
-  if may_be_promised { Int.max_value() } else { layout.beam_width(seams) }
+  if promises.may_cover_best_plan(design, ties) {
+    Int.max_value()
+  } else {
+    layout.beam_width(seams)
+  }
 }
 
 pub fn choose(design: Design, ties: Ties, beam: Beam, effort: Int) -> Choice {
-  Search { ties, beam, effort }.choose(design)
-}
-
-fn Search.choose(self, design: Design) -> Choice {
   supplies = supplies_of(design)
-  is_promised = @is_promised(design)
-  limit = if is_promised { Int.max_value() } else { layout_limit(design, @effort) }
-  layouts = layouts_to_try(design, supplies, @beam.candidates, limit)
-  has_all = @beam.is_exhaustive and layouts.size <= limit
-  if is_promised or (has_all and @can_pack(design, supplies, layouts)) {
+  is_promised = promises.covers_best_plan(design, ties, beam)
+  limit = if is_promised { Int.max_value() } else { layout_limit(design, effort) }
+  layouts = layouts_to_try(design, supplies, beam.candidates, limit)
+  has_all = beam.is_exhaustive and layouts.size <= limit
+  if is_promised or (has_all and can_pack(design, supplies, layouts, effort)) {
     packed = layouts.map(starts => allot(design, supplies, starts, packing.best))
     return Choice { allotment: cheapest(packed), is_best: true }
   }
 
   filled = layouts.map(starts => allot(design, supplies, starts, filling.fill))
-  Choice { allotment: @refined(design, supplies, filled), is_best: false }
-}
-
-// Whether README.md promises the best plan, in which case the effort has no limit.
-fn Search.is_promised(self, design: Design) -> Bool {
-  if not @ties.are_one_way() or design.on_hand.size > 5 or flaw_count(design) > 10 { return false }
-  design.strips.size <= 6
-    or (design.strips.size <= 24
-      and @beam.candidates.all(each => has_two_places(design, each.starts)))
-}
-
-// Whether each pattern's pieces begin at no more than two places in its repeat.
-fn has_two_places(design: Design, starts: [Int]) -> Bool {
-  design.strips.all(pattern => {
-    layout.pieces_of(design, starts, pattern).group_by(piece => piece.start).size <= 2
-  })
+  refiner = Refiner { design, ties, supplies }
+  allotment = refined(refiner, filled, steps_per_round(design, ties, effort))
+  Choice { allotment, is_best: false }
 }
 
 // A step of packing is much quicker than trying a piece on a band.
-fn Search.can_pack(self, design: Design, supplies: [Supply], layouts: [List<Int>]) -> Bool {
+fn can_pack(design: Design, supplies: [Supply], layouts: [List<Int>], effort: Int) -> Bool {
   var work = 0.0
   for starts in layouts {
     for pattern, supply in supplies {
@@ -72,18 +57,11 @@ fn Search.can_pack(self, design: Design, supplies: [Supply], layouts: [List<Int>
     }
   }
 
-  work <= 60.0 * F64(@effort)
+  work <= 60.0 * F64(effort)
 }
 
 // Refines many of the cheapest briefly, and then fewer and fewer for longer.
-fn Search.refined(
-  self,
-  design: Design,
-  supplies: [Supply],
-  take found: List<Allotment>,
-) -> Allotment {
-  refiner = Refiner { design, ties: @ties, supplies }
-  steps = @steps_per_round(design)
+fn refined(refiner: Refiner, take found: List<Allotment>, steps: Int) -> Allotment {
   var rng = random.new(0)
   for count in [32, 8, 2] {
     found.sort_by(each => each.sharing.cost)
@@ -95,18 +73,16 @@ fn Search.refined(
 }
 
 // As many as the effort allows, unless the cloth is too small to need them.
-fn Search.steps_per_round(self, design: Design) -> Int {
+fn steps_per_round(design: Design, ties: Ties, effort: Int) -> Int {
   (strips, bands) = (design.strips.size, design.patterns.size + design.on_hand.size)
-  step_size = 20 + strips + bands + flaw_count(design) + @ties.link_count() / 4
-  min(2 * @effort / step_size, (100 * (strips + bands)).saturating_mul(strips * strips))
+  step_size = 20 + strips + bands + design.flaw_count() + ties.link_count() / 4
+  min(2 * effort / step_size, (100 * (strips + bands)).saturating_mul(strips * strips))
 }
-
-fn flaw_count(design: Design) -> Int { design.on_hand.sum(band => band.flaws.size) }
 
 // How many layouts there's time to fill the bands for. Even the smallest takes some setting up.
 fn layout_limit(design: Design, effort: Int) -> Int {
   strips = design.strips.size
-  effort / (100 + strips * (strips + design.on_hand.size + flaw_count(design)))
+  effort / (100 + strips * (strips + design.on_hand.size + design.flaw_count()))
 }
 
 // The starts at which the best plan may lie. This stops as soon as it has more than `limit`.

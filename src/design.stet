@@ -194,6 +194,8 @@ pub fn Design.is_woven(self, pattern: Size) -> Bool {
   @on_hand.any(band => band.pattern == pattern)
 }
 
+pub fn Design.flaw_count(self) -> Int { @on_hand.sum(band => band.flaws.size) }
+
 pub fn Design.measure(self, ticks: Int) -> Text { "{lengths.shown(ticks)} {@unit}" }
 
 test "blocks follow one another in the order given" {

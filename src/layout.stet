@@ -10,6 +10,7 @@ import ./cutting { Piece }
 import ./design { Design }
 import ./interleaving
 import ./ordering
+import ./promises
 import ./solver { Seam }
 import ./spans { Span }
 import ./ties { Ties }
@@ -35,13 +36,11 @@ pub fn beam_width(seams: [Seam]) -> Int {
 pub fn choose(design: Design, seams: [Seam], beam: Beam) -> Layout {
   starts = beam.candidates[0].starts
   is_best = beam.is_exhaustive or waste(design, starts) == 0
-  if is_best or not is_promised(design, seams) { return Layout { starts, is_best } }
-  Layout { starts: interleaving.least_starts(design, seams, starts), is_best: true }
-}
+  if is_best or not promises.covers_least_weaving(design, seams) {
+    return Layout { starts, is_best }
+  }
 
-// Whether README.md promises the least weaving.
-fn is_promised(design: Design, seams: [Seam]) -> Bool {
-  design.strips.size <= 6 and Ties.new(design, seams).are_one_way_or_free()
+  Layout { starts: interleaving.least_starts(design, seams, starts), is_best: true }
 }
 
 pub fn search(design: Design, seams: [Seam], width: Int) -> Beam {

@@ -5,7 +5,7 @@ import ./design { Design, Leeway, Pattern }
 import ./hub
 import ./lengths { Length }
 import ./matching
-import ./variants { max_adjustable, max_blocks }
+import ./promises
 
 pub fn propose_for_pair(design: Design, step: Length, reach: Length) -> Remedy {
   propose_by(design, reach, near => matching.propose(near, step, max_lengths: 2 * reach / step + 1))
@@ -17,13 +17,9 @@ pub fn propose_for_hub(design: Design, step: Length, reach: Length) -> Remedy {
 
 // This rules nothing out, since a length that's out of reach may still do.
 fn propose_by(design: Design, reach: Length, method: fn(Design) -> Remedy) -> Remedy {
-  if not design.patterns.all(is_small) { return :gave_up }
+  if not design.patterns.all(promises.is_small_enough_for_offer) { return :gave_up }
   remedy = method(within_reach(copy design, reach))
   if remedy is :impossible { :gave_up } else { remedy }
-}
-
-fn is_small(pattern: Pattern) -> Bool {
-  pattern.blocks.size <= max_blocks and pattern.adjustable_count() <= max_adjustable
 }
 
 fn within_reach(take design: Design, reach: Int) -> Design {

@@ -2,8 +2,9 @@
 // It halves the ranges, nearer half first, and drops each half that screening rules out.
 import ./budget { Budget }
 import ./changes { Change, Remedy }
-import ./design { Design, Pattern }
-import ./lengths { Length, ticks_per_unit }
+import ./design { Design }
+import ./lengths { Length }
+import ./promises
 import ./screening
 import ./solver
 
@@ -25,23 +26,13 @@ pub fn propose(design: Design, blocks: [Change], step: Length) -> Remedy {
     [Move { block, step: -step, count: shorter }, Move { block, step, count: longer }]
   })
 
-  budget = if is_promised(design) { Budget.unlimited() } else { Budget.of_time(2s) }
+  // Where an offer is promised, a slow machine is no reason to give up.
+  budget = if promises.covers_one_block(design) { Budget.unlimited() } else { Budget.of_time(2s) }
   var search = Search { design, budget }
   furthest = moves.map(move => move.count).max() else 0
   if search.nearest(moves, 1, furthest) is some(change) { return :settled([change]) }
   adjustable = design.patterns.sum(pattern => pattern.adjustable_count())
   if adjustable == 1 and search.budget.has_time() { :impossible } else { :gave_up }
-}
-
-// Whether README.md promises an offer, in which case a slow machine is no reason to give up.
-fn is_promised(design: Design) -> Bool {
-  patterns = design.patterns
-  blocks = patterns.flat_map(pattern => pattern.blocks)
-  widths = blocks.filter_map(block => block.leeway).sum(leeway => leeway.longest - leeway.shortest)
-  design.strips.size <= 24
-    and patterns.all(pattern => pattern.blocks.size <= 8 and pattern.repeat() >= ticks_per_unit)
-    and blocks.all(block => block.length <= 100 * ticks_per_unit)
-    and widths <= 100 * ticks_per_unit
 }
 
 // The smallest change of `near` to `far` steps that settles the design, unless time runs out.

@@ -36,8 +36,8 @@ test "finds the change that trying each length in turn finds" (seed: u64) {
 test "there's no deadline at the very edge of what's promised" {
   long = "block a 100 adjustable 90 to 102.5\n".repeat(8)
   text = "length 1000000\npattern p\n{long}pattern q\nblock a 1\nstrips {"p q ".repeat(12)}"
-  expect is_promised(reader.read_design(text))
-  expect not is_promised(reader.read_design("{text} p"))
+  expect promises.covers_one_block(reader.read_design(text))
+  expect not promises.covers_one_block(reader.read_design("{text} p"))
 }
 
 test "the widest range on the shortest blocks doesn't use up the memory" {

@@ -10,11 +10,12 @@ import ./budget { Budget }
 import ./changes { Change, Remedy }
 import ./design { Design }
 import ./fitting
-import ./lengths { Length, finest_typed, half_unit, ticks_per_unit }
+import ./lengths { Length, finest_typed, half_unit }
 import ./matching
 import ./nearby
 import ./obstacles { has_rigid_conflict, obstacle, settles, suspects }
 import ./one_block
+import ./promises { offer_reach, offer_step }
 
 // The combinations grow exponentially with the adjustable blocks. This many take about a second.
 pub const max_trials = 200_000
@@ -102,9 +103,9 @@ fn last_resorts(ruled_out: Length?, finer_steps: [Length]) -> List<(Method, Leng
   if ruled_out is not none { return resorts }
 
   // The shorter reach is much quicker, and gives smaller changes.
-  for reach in [2 * ticks_per_unit, 4 * ticks_per_unit] {
-    resorts.push((:nearby_pair(reach), half_unit))
-    resorts.push((:nearby_hub(reach), half_unit))
+  for reach in [offer_reach / 2, offer_reach] {
+    resorts.push((:nearby_pair(reach), offer_step))
+    resorts.push((:nearby_hub(reach), offer_step))
   }
 
   resorts

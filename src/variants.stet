@@ -3,14 +3,13 @@ import ./changes { Change }
 import ./design { Alignment, Design, Place }
 import ./lengths { Length }
 import ./places { Marked, MarkedBlock, both_in_view, marked }
+import ./promises
 import ./spans { Span }
 
-// These limit the work, so that it needs no deadline. The last allows for a cloth of 400 that has a
-// leader every 0.5.
-pub const max_blocks = 8
-pub const max_adjustable = 4
-pub const usual_lengths = 9  // for each adjustable block
-const max_leaders_on_cloth = 800
+// These limit the work, so that it needs no deadline. They allow for each length in the widest
+// range that three patterns may have, and for the longest cloth with a leader at every step.
+pub const usual_lengths = promises.offer_range_width / promises.offer_step + 1
+const max_leaders_on_cloth = promises.offer_cloth_length / promises.offer_step
 
 // A pattern with one choice of lengths. `top` has its blocks that a `top` line names.
 pub data Variant { changes: List<Change>, marked: Marked, top: Marked? }
@@ -22,7 +21,7 @@ pub fn are_few_enough(
   step: Length,
   max_lengths: Int = usual_lengths,
 ) -> Bool {
-  max_anchors = max_blocks * max_lengths.pow(max_adjustable)
+  max_anchors = promises.offer_blocks * max_lengths.pow(promises.offer_adjustable_blocks)
   for place in [alignment.leader, alignment.partner] {
     var count: Int = marked(design, place).blocks.size
     if top_on(design, place) is some(top) { count = max(count, marked(design, top).blocks.size) }
