@@ -15,58 +15,86 @@ const max_cells = 1_000_000
 // A stretch of the cloth, measured from its top, with where each strip is as the stretch begins.
 type Row { from: Int, to: Int, strips: List<Location> }
 
+type Look =
+  | capital  // `#A#`, where a block begins
+  | small    // `#a#`, where the top edge cuts it
+  | texture  // `###`, where it carries on
+
+// The rows, and all that has to be known of them as a whole before any is drawn.
+type Picture {
+  rows: List<Row>,
+  keys: Map<Text, Size>,
+  bottom: Int,   // how far down the cloth it goes
+  margin: Size,  // the width of the levels on its left
+  cell_width: Int,
+  has_small_letters: Bool,
+}
+
 pub fn draw(design: Design, marks: [Int], row_limit: Int = max_rows) -> Text {
   // The rows are those of this cloth, cut at these marks.
   claim top_rows(design, marks, _) returned _
 
   rows = top_rows(design, marks, min(row_limit, max_cells.ceil_div(marks.size)))
-  bottom = rows[rows.size - 1].to
-  keys = keys_of(design, rows)
-  margin = rows.map(row => shown(row.to).size).max() else panic("the cloth has a row")
-  width = max(3, max("{marks.size}".size, letters(keys.size).size))
-
-  // Once two names share a texture, that alone can't say which block the top edge cuts.
-  names_cut_blocks = keys.size > textures.size and rows[0].strips.any(top => top.depth > 0)
-  var text = heading(design.unit, names_cut_blocks)
-  text.add(
-    line("", margin, List.filled_by(marks.size, strip => centered("{strip + 1}", " ", width)))
-  )
-  for row in rows {
-    var first = List<Text>(), rest = List<Text>()
-    height = ((row.to - row.from) * rows_to_scale + bottom / 2) / bottom
-    for strip, location in row.strips {
-      key = keys.get(row.name_on(design, strip)) else panic("each name has a key")
-      if names_cut_blocks and row.from == 0 and location.depth > 0 {
-        first.push(cell(key, true, width).lower_ascii())
-      } else {
-        first.push(cell(key, location.depth == 0, width))
-      }
-
-      if height > 1 { rest.push(cell(key, false, width)) }
-    }
-
-    text.add(line(shown(row.from), margin, first))
-    for _ in 1..height { text.add(line("", margin, rest)) }
-  }
-
-  text.add(line(shown(bottom), margin, []) + "\n")
-  for name, key in keys { text.add("  {cell(key, true, width)} {name}\n") }
-  if bottom < design.length {
-    text.add("\nOnly the top {design.measure(bottom)} of {design.measure(design.length)} is drawn")
-    text.add(", as there are too many blocks to draw them all.\n")
-  }
-
+  picture = Picture.new(design, rows)
+  var text = picture.heading(design)
+  for row in picture.rows { picture.draw_row(edit text, design, row) }
+  text.add(picture.line(shown(picture.bottom), []))
+  text.add(picture.legend())
+  text.add(picture.footnote(design))
   text
 }
 
-fn heading(unit: Str, names_cut_blocks: Bool) -> Text {
-  spelled = if unit.equals_no_case_ascii("in") { "inches" } else { unit }
-  var text = "The finished cloth, in {spelled} from the top. A letter marks where a block begins.\n"
-  if names_cut_blocks {
+fn Picture.new(design: Design, take rows: List<Row>) -> Picture {
+  keys = keys_of(design, rows)
+  bottom = rows[rows.size - 1].to
+  margin = rows.map(row => shown(row.to).size).max() else panic("the cloth has a row")
+  cell_width = max(3, max("{design.strips.size}".size, letters(keys.size).size))
+
+  // Once two names share a texture, that alone can't say which block the top edge cuts.
+  has_small_letters = keys.size > textures.size and rows[0].strips.any(top => top.depth > 0)
+  Picture { rows, keys, bottom, margin, cell_width, has_small_letters }
+}
+
+fn Picture.heading(self, design: Design) -> Text {
+  unit = if design.unit.equals_no_case_ascii("in") { "inches" } else { design.unit }
+  var text = "The finished cloth, in {unit} from the top. A letter marks where a block begins.\n"
+  if @has_small_letters {
     text.add("A small letter marks a block that's cut by the top edge.\n")
   }
 
+  numbers = List.filled_by(design.strips.size, strip => centered("{strip + 1}", " ", @cell_width))
+  text + @line("", numbers)
+}
+
+// Adds the row's own line, and as many more as keep it to scale.
+fn Picture.draw_row(self, edit text: Text, design: Design, row: Row) {
+  height = ((row.to - row.from) * rows_to_scale + @bottom / 2) / @bottom
+  var first = List<Text>(), rest = List<Text>()
+  for strip in 0..row.strips.size {
+    key = @keys.get(row.name_on(design, strip)) else panic("each name has a key")
+    first.push(@cell(key, @first_look(row, strip)))
+    if height > 1 { rest.push(@cell(key, :texture)) }
+  }
+
+  text.add(@line(shown(row.from), first))
+  for _ in 1..height { text.add(@line("", rest)) }
+}
+
+fn Picture.first_look(self, row: Row, strip: Size) -> Look {
+  if row.strips[strip].depth == 0 { return :capital }
+  if row.from == 0 and @has_small_letters { :small } else { :texture }
+}
+
+fn Picture.legend(self) -> Text {
+  var text = "\n"
+  for name, key in @keys { text.add("  {@cell(key, :capital)} {name}\n") }
   text
+}
+
+fn Picture.footnote(self, design: Design) -> Text {
+  if @bottom == design.length { return "" }
+  "\nOnly the top {design.measure(@bottom)} of {design.measure(design.length)} is drawn"
+    + ", as there are too many blocks to draw them all.\n"
 }
 
 // Each strip is where the row says that it is, and stays in that block for the whole row.
@@ -157,13 +185,19 @@ fn keys_of(design: Design, rows: [Row]) -> Map<Text, Size> {
   keys
 }
 
-fn line(label: Str, margin: Size, cells: [Text]) -> Text {
-  "  {label.pad_start(margin)} {cells.join(" ")}".trim_end() + "\n"
+fn Picture.line(self, label: Str, cells: [Text]) -> Text {
+  "  {label.pad_start(@margin)} {cells.join(" ")}".trim_end() + "\n"
 }
 
-fn cell(key: Size, has_letter: Bool, width: Int) -> Text {
+fn Picture.cell(self, key: Size, look: Look) -> Text {
+  label = match look {
+    :capital => letters(key)
+    :small => letters(key).lower_ascii()
+    :texture => ""
+  }
+
   texture = Char(textures[key % textures.size])
-  centered(if has_letter { letters(key) } else { "" }, "{texture}", width)
+  centered(label, "{texture}", @cell_width)
 }
 
 fn centered(label: Str, fill: Str, width: Int) -> Text {
