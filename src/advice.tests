@@ -83,9 +83,9 @@ fn follow_offer(edit page: Page, design: Design) -> Design {
 
 test "the change as it's printed is allowed, and gives the plan that's promised" (seed: u64) {
   var rng = random.new(seed)
-  for round in 0..15 {
-    var design = weaver.life_size(model.small_design(edit rng), edit rng)
-    if round >= 10 { design = model.with_top(design, edit rng) }
+  for extras in model.mix(plain: 10, top: 5) {
+    drawn = weaver.life_size(model.small_design(edit rng), edit rng)
+    design = model.with_extras(drawn, extras, edit rng)
     if plan.make(design) is not none { continue }
 
     // With so few trials, some offers come from the search and some from the other methods.
@@ -149,10 +149,10 @@ fn has_workable_length(design: Design, pattern: Size, block: Size, leeway: Leewa
 
 test "a change is offered just if some length that she could type would do" (seed: u64) {
   var rng = random.new(seed)
-  for round in 0..30 {
+  for extras in model.mix(plain: 20, top: 10) {
     scale = [10, 20, 50, 100, 200][rng.below(5)]
-    var design = weaver.scaled(model.small_design(edit rng), scale)
-    if round >= 20 { design = model.with_top(design, edit rng) }
+    drawn = weaver.scaled(model.small_design(edit rng), scale)
+    var design = model.with_extras(drawn, extras, edit rng)
     if plan.make(design) is not none { continue }
 
     // With one adjustable block, the search never has to give up.

@@ -40,10 +40,8 @@ fn three_patterns(edit rng: random.Rng) -> Design {
 
 test "finds a change just if trying every combination does" (seed: u64) {
   var rng = random.new(seed)
-  for round in 0..4 {
-    var design = three_patterns(edit rng)
-    if round % 2 == 1 { design.warp = model.shortest_warp(design) + rng.below(4) }
-    if round >= 2 { design = model.with_top(design, edit rng) }
+  for extras in model.Extras.all {
+    design = model.with_extras(three_patterns(edit rng), extras, edit rng)
     if propose(design, 2) is :settled(found) {
       changed = changes.apply(design, found)
       expect solver.solve(changed) is :solved(_) and changed.strip_beyond_warp() is none

@@ -8,9 +8,8 @@ fn choose_with_width(design: Design, seams: [Seam], width: Int) -> Layout {
 
 test "the starts are allowed, and are the best whenever they're said to be" (seed: u64) {
   var rng = random.new(seed)
-  for round in 0..8 {
-    var design = model.small_design(edit rng)
-    if round >= 4 { design = model.with_top(design, edit rng) }
+  for extras in model.mix(plain: 4, top: 4) {
+    design = model.with_extras(model.small_design(edit rng), extras, edit rng)
     :solved(seams) = solver.solve(design) else continue
     allowed = model.all_layouts(design)
     least = allowed.map(starts => model.least_weaving(design, starts)).min()
@@ -93,9 +92,8 @@ fn is_one_way_or_free(design: Design) -> Bool {
 // Trying every order of six pieces is too slow. ordering.tests compares the waste with the model.
 test "up to six strips that are fixed in one way or not at all get the least weaving" (seed: u64) {
   var rng = random.new(seed)
-  for has_top in [false, true] {
-    var design = loose_design(edit rng)
-    if has_top { design = model.with_top(design, edit rng) }
+  for extras in model.mix(plain: 1, top: 1) {
+    design = model.with_extras(loose_design(edit rng), extras, edit rng)
     :solved(seams) = solver.solve(design) else continue
     if not is_one_way_or_free(design) { continue }
     allowed = model.all_layouts(design)

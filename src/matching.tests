@@ -32,10 +32,8 @@ fn two_patterns(edit rng: random.Rng) -> Design {
 
 test "finds a change just if trying every combination does" (seed: u64) {
   var rng = random.new(seed)
-  for round in 0..30 {
-    var design = two_patterns(edit rng)
-    if 10 <= round < 20 { design.warp = model.shortest_warp(design) + rng.below(4) }
-    if round >= 15 { design = model.with_top(design, edit rng) }
+  for extras in model.mix(plain: 10, warp: 5, warp_and_top: 5, top: 10) {
+    design = model.with_extras(two_patterns(edit rng), extras, edit rng)
     remedy = propose(design, 2)
     if remedy is :settled(found) {
       changed = changes.apply(design, found)
@@ -49,9 +47,8 @@ test "finds a change just if trying every combination does" (seed: u64) {
 
 test "whatever it says of a design of any kind is true" (seed: u64) {
   var rng = random.new(seed)
-  for round in 0..40 {
-    var design = model.small_design(edit rng)
-    if round >= 20 { design = model.with_top(design, edit rng) }
+  for extras in model.mix(plain: 20, top: 20) {
+    design = model.with_extras(model.small_design(edit rng), extras, edit rng)
     match propose(design, 2) {
       :settled(found) => expect solver.solve(changes.apply(design, found)) is :solved(_)
       :impossible => {

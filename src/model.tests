@@ -81,6 +81,28 @@ pub fn workable_design(edit rng: random.Rng, has_top: Bool = false) -> (Design, 
   (design, starts)
 }
 
+// The optional lines that a test adds to a design that it has drawn.
+pub table Extras | has_warp: Bool | has_top: Bool {
+  plain          | false          | false
+  warp           | true           | false
+  warp_and_top   | true           | true
+  top            | false          | true
+}
+
+// For a test that draws many designs, this many of each kind.
+pub fn mix(plain: Size, warp: Size = 0, warp_and_top: Size = 0, top: Size = 0) -> List<Extras> {
+  List.filled(plain, Extras.plain)
+    + List.filled(warp, Extras.warp)
+    + List.filled(warp_and_top, Extras.warp_and_top)
+    + List.filled(top, Extras.top)
+}
+
+// The warp has so little room to spare that it rules out some changes.
+pub fn with_extras(take design: Design, extras: Extras, edit rng: random.Rng) -> Design {
+  if extras.has_warp { design.warp = shortest_warp(design) + rng.below(4) }
+  if extras.has_top { with_top(design, edit rng) } else { design }
+}
+
 // Adds a `top` line, which the alignments may not allow.
 pub fn with_top(take design: Design, edit rng: random.Rng) -> Design {
   strip = rng.below(design.strips.size)

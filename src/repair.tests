@@ -6,10 +6,8 @@ import ./solver
 // The solver judges each variation here, and is itself compared with the model in solver.tests.
 test "settles whatever can be settled, by the smallest single change if there is one" (seed: u64) {
   var rng = random.new(seed)
-  for round in 0..60 {
-    var design = model.small_design(edit rng)
-    if 20 <= round < 50 { design.warp = model.shortest_warp(design) + rng.below(4) }
-    if round >= 40 { design = model.with_top(design, edit rng) }
+  for extras in model.mix(plain: 20, warp: 20, warp_and_top: 10, top: 10) {
+    design = model.with_extras(model.small_design(edit rng), extras, edit rng)
     if solver.solve(design) is :solved(_) { continue }
     workable = model.variations(design).filter(((varied, _)) => solver.solve(varied) is :solved(_))
     remedy = settle(design, 2, max_trials)
