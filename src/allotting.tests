@@ -19,6 +19,10 @@ fn least_cost(design: Design) -> (Int, Int, Int)? {
   model.all_layouts(design).map(starts => model.least_cost(design, starts)).min()
 }
 
+fn small_with_bands(extras: model.Extras, edit rng: random.Rng) -> Design {
+  model.with_bands(model.with_extras(model.small_design(edit rng), extras, edit rng), edit rng)
+}
+
 // Five bands with ten flaws, for strips that each lie `offset` below the last.
 pub fn stairs(strips: Int, offset: Int) -> Design {
   reader.read_design(
@@ -42,19 +46,28 @@ test "the cloth's top moves to where a piece just fits between two flaws" {
   expect made.marks == [7_550_000] and cost_of(made) == (0, 0, 17_150_000)
 }
 
-test "a plan is the best whenever it's said to be" (seed: u64) {
+test "a plan is the best whenever it's said to be, of those that begin as she asked" (seed: u64) {
   var rng = random.new(seed)
-  for effort in [0, 300, 3_000] {
-    design = model.with_bands(model.small_design(edit rng), edit rng)
-    :solved(seams) = solver.solve(design) else continue
-    made = planned(design, effort)
-    if made.is_best { expect least_cost(design) == cost_of(made) }
-    if Ties.new(design, seams).are_one_way() { expect made.is_best }
+  for extras in model.mix(plain: 1, top: 1) {
+    for effort in [0, 300, 3_000] {
+      design = small_with_bands(extras, edit rng)
+      :solved(seams) = solver.solve(design) else continue
+      made = planned(design, effort)
+      if made.is_best { expect least_cost(design) == cost_of(made) }
+      if Ties.new(Design { ..design, top: none }, seams).are_one_way() { expect made.is_best }
+      expect cost_of(made) <= cost_of(planned(Design { ..design, on_hand: [] }, effort))
+    }
   }
 }
 
 test "the best plan needs no allowance of effort at the very edge of what's promised" {
-  expect planned(stairs(6, 9), 0).is_best and planned(stairs(24, 20), 0).is_best
+  (strips, offset) = each((6, 9), (24, 20))
+  top_strip = each<Size?>(none, 0, 3, strips - 1)
+  top = top_strip.map(strip => Top { place: Place { strip, block: "b" } })
+  expect planned(Design { ..stairs(strips, offset), top }, 0).is_best
+}
+
+test "just past what's promised, the best plan takes an allowance of effort" {
   expect not planned(stairs(7, 9), 0).is_best and planned(stairs(7, 9), full_effort).is_best
 }
 
@@ -68,7 +81,7 @@ test "the cost that the search goes by is that of the marks" (seed: u64) {
 
 test "refining finds the best plan for small cloths with strips that needn't line up" {
   var rng = random.new(each(0..300))
-  design = model.with_bands(model.small_design(edit rng), edit rng)
+  design = small_with_bands(each(:plain, :top), edit rng)
   made = plan.make(design) else return
   if not made.is_best { expect least_cost(design) == cost_of(made) }
 }
@@ -78,29 +91,4 @@ test "24 strips that needn't line up waste only what the flaws force them to" {
 
   // Each band on hand gives three pieces, the last from 704 on.
   expect cost_of(planned(design, 200_000)) == (3, 9 * 30_400_000, 5 * 100_800_000)
-}
-
-test "no plan that begins as she asked is better than one that's said to be the best" (seed: u64) {
-  var rng = random.new(seed)
-  for effort in [0, 300, 3_000] {
-    design = model.with_bands(model.with_top(model.small_design(edit rng), edit rng), edit rng)
-    :solved(seams) = solver.solve(design) else continue
-    made = planned(design, effort)
-    if made.is_best { expect least_cost(design) == cost_of(made) }
-    if Ties.new(Design { ..design, top: none }, seams).are_one_way() { expect made.is_best }
-    expect cost_of(made) <= cost_of(planned(Design { ..design, on_hand: [] }, effort))
-  }
-}
-
-test "the best plan is still promised at the very edge of the bounds, wherever the top is" {
-  (strips, offset) = each((6, 9), (24, 20))
-  top = Top { place: Place { strip: each(0, 3, strips - 1), block: "b" } }
-  expect planned(Design { ..stairs(strips, offset), top }, 0).is_best
-}
-
-test "refining finds the best plan that begins as she asked, for small cloths" {
-  var rng = random.new(each(0..300))
-  design = model.with_bands(model.with_top(model.small_design(edit rng), edit rng), edit rng)
-  made = plan.make(design) else return
-  if not made.is_best { expect least_cost(design) == cost_of(made) }
 }

@@ -7,19 +7,23 @@ fn is_possible(design: Design, alignments: [Alignment]) -> Bool {
   not model.all_layouts(Design { ..design, alignments }).is_empty()
 }
 
-test "each conflict is real and blames nothing needlessly, and none is missed" (seed: u64) {
+test "each conflict is real and blames no line needlessly, and none is missed" (seed: u64) {
   var rng = random.new(seed)
-  design = model.small_design(edit rng)
-  found = find(design)
-  for conflict in found {
-    expect not is_possible(design, conflict.alignments)
-    for dropped in conflict.alignments {
-      expect is_possible(design, conflict.alignments.filter(each => each != dropped))
+  for extras in model.mix(plain: 1, top: 1) {
+    design = model.with_extras(model.small_design(edit rng), extras, edit rng)
+    found = find(design)
+    for conflict in found {
+      Conflict { alignments, top } = conflict
+      expect not is_possible(design, alignments)
+      expect is_possible(Design { ..design, top: none }, alignments) == (top is not none)
+      for dropped in alignments {
+        expect is_possible(Design { ..design, top }, alignments.filter(each => each != dropped))
+      }
     }
-  }
 
-  blamed = found.flat_map(conflict => conflict.alignments)
-  expect is_possible(design, design.alignments.filter(each => not blamed.has(each)))
+    blamed = found.flat_map(conflict => conflict.alignments)
+    expect is_possible(design, design.alignments.filter(each => not blamed.has(each)))
+  }
 }
 
 test "names the lines that conflict, once each" {
@@ -96,23 +100,6 @@ test "says when the offset is too long for the cloth" {
   design =
     reader.read_design("length 50\npattern p\nblock a 10\nstrips p p\nalign 1 a with 2 a offset 60")
   expect describe(design, find(design)).contains("The cloth is too short to show both blocks")
-}
-
-test "the top is blamed just where it has a part in the conflict" (seed: u64) {
-  var rng = random.new(seed)
-  design = model.with_top(model.small_design(edit rng), edit rng)
-  found = find(design)
-  for conflict in found {
-    Conflict { alignments, top } = conflict
-    expect not is_possible(design, alignments)
-    expect is_possible(Design { ..design, top: none }, alignments) == (top is not none)
-    for dropped in alignments {
-      expect is_possible(Design { ..design, top }, alignments.filter(each => each != dropped))
-    }
-  }
-
-  blamed = found.flat_map(conflict => conflict.alignments)
-  expect is_possible(design, design.alignments.filter(each => not blamed.has(each)))
 }
 
 test "names the top with the alignments that rule it out, after the other conflicts" {

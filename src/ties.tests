@@ -24,42 +24,28 @@ test "neighbors with no alignment aren't tied, even if each has only one start" 
   expect_ways_counted(3294802722625579282)
 }
 
-test "strips that are slid or realigned still line up" (seed: u64) {
+test "strips that are slid or realigned still line up, and begin as she asked" (seed: u64) {
   var rng = random.new(seed)
-  (design, given) = model.workable_design(edit rng)
-  :solved(seams) = solver.solve(design) else panic("the design is workable")
-  ties = Ties.new(design, seams)
-  var starts = copy given
-  for _ in 0..8 {
-    strip = rng.below(starts.size)
-    match rng.below(3) {
-      0 => ties.realign(edit starts, strip, edit rng)
-      1 => ties.slide(edit starts, strip, rng.below(500))
-      else => {
-        ties.slide(edit starts, strip, given[strip])
-        expect starts[strip] == given[strip]
+  for has_top in [false, true] {
+    (design, given) = model.workable_design(edit rng, has_top)
+    :solved(seams) = solver.solve(design) else panic("the design is workable")
+    ties = Ties.new(design, seams)
+    var starts = copy given
+    for _ in 0..12 {
+      strip = rng.below(starts.size)
+      match rng.below(3) {
+        0 => ties.realign(edit starts, strip, edit rng)
+        1 => ties.slide(edit starts, strip, rng.below(500))
+        else => {
+          ties.slide(edit starts, strip, given[strip])
+
+          // Keeping the top may pull the strip on again.
+          if not has_top { expect starts[strip] == given[strip] }
+        }
       }
+
+      expect model.begins_as_asked(design, starts)
+      expect design.alignments.all(alignment => model.lines_up(design, alignment, starts))
     }
-
-    expect design.alignments.all(alignment => model.lines_up(design, alignment, starts))
-  }
-}
-
-test "a cloth whose strips are slid or realigned still begins as she asked" (seed: u64) {
-  var rng = random.new(seed)
-  (design, given) = model.workable_design(edit rng, has_top: true)
-  :solved(seams) = solver.solve(design) else panic("the design is workable")
-  ties = Ties.new(design, seams)
-  var starts = copy given
-  for _ in 0..8 {
-    strip = rng.below(starts.size)
-    if rng.chance(0.5) {
-      ties.realign(edit starts, strip, edit rng)
-    } else {
-      ties.slide(edit starts, strip, rng.below(500))
-    }
-
-    expect model.begins_as_asked(design, starts)
-    expect design.alignments.all(alignment => model.lines_up(design, alignment, starts))
   }
 }
