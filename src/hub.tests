@@ -1,8 +1,8 @@
 import random
 import ./design { Leeway, Point }
+import ./judging { expect_settled_if_possible }
 import ./model
 import ./reader
-import ./solver
 
 // Three patterns with the model's ranges, on a cloth that's just long enough for the promise.
 fn three_patterns(edit rng: random.Rng) -> Design {
@@ -42,11 +42,6 @@ test "finds a change just if trying every combination does" (seed: u64) {
   var rng = random.new(seed)
   for extras in model.Extras.all {
     design = model.with_extras(three_patterns(edit rng), extras, edit rng)
-    if propose(design, 2) is :settled(found) {
-      changed = changes.apply(design, found)
-      expect solver.solve(changed) is :solved(_) and changed.strip_beyond_warp() is none
-    } else {
-      expect model.variations(design).all(((varied, _)) => solver.solve(varied) is :stuck(_))
-    }
+    expect_settled_if_possible(design, propose(design, 2))
   }
 }

@@ -1,8 +1,8 @@
 import random
 import ./design { Block, Leeway, Pattern, Place, Point }
+import ./judging { expect_settled_if_possible }
 import ./model
 import ./reader
-import ./solver
 
 // Two patterns of up to six blocks each, of which the first is always named a.
 fn two_patterns(edit rng: random.Rng) -> Design {
@@ -35,13 +35,8 @@ test "finds a change just if trying every combination does" (seed: u64) {
   for extras in model.mix(plain: 10, warp: 5, warp_and_top: 5, top: 10) {
     design = model.with_extras(two_patterns(edit rng), extras, edit rng)
     remedy = propose(design, 2)
-    if remedy is :settled(found) {
-      changed = changes.apply(design, found)
-      expect solver.solve(changed) is :solved(_) and changed.strip_beyond_warp() is none
-    } else {
-      expect remedy == :impossible
-      expect model.variations(design).all(((varied, _)) => solver.solve(varied) is :stuck(_))
-    }
+    expect remedy != :gave_up
+    expect_settled_if_possible(design, remedy)
   }
 }
 
@@ -49,17 +44,12 @@ test "whatever it says of a design of any kind is true" (seed: u64) {
   var rng = random.new(seed)
   for extras in model.mix(plain: 20, top: 20) {
     design = model.with_extras(model.small_design(edit rng), extras, edit rng)
-    match propose(design, 2) {
-      :settled(found) => expect solver.solve(changes.apply(design, found)) is :solved(_)
-      :impossible => {
-        expect model.variations(design).all(((varied, _)) => solver.solve(varied) is :stuck(_))
-      }
-      :gave_up => {}
-    }
+    remedy = propose(design, 2)
+    if remedy != :gave_up { expect_settled_if_possible(design, remedy) }
   }
 }
 
-test "takes on the largest design that's promised" {
+test "takes on eight blocks on the longest cloth, if their four ranges are just 4 wide" {
   blocks = "block a 0.5\nblock a 2 adjustable 0.5 to 4.5\n".repeat(4)
   design = reader.read_design(
     "length 400\npattern p\n{blocks}pattern q\n{blocks}strips {"p q ".repeat(12)}\nalign q a with p a"

@@ -56,7 +56,7 @@ pub fn measured(number: Str) -> Int {
 // What came of one band. `used` runs up to its last cut.
 type Outcome { pieces: Int, used: Int, on_hand: Int, woven: Int }
 
-fn has_new_lines(design: Design) -> Bool { design.warp is not none or design.on_hand.size > 0 }
+fn has_warp_or_bands(design: Design) -> Bool { design.warp is not none or design.on_hand.size > 0 }
 
 // Cuts every band as the page says, and returns where each strip's piece began.
 pub fn Page.cut_pieces(edit self, design: Design) -> List<Int> {
@@ -64,7 +64,7 @@ pub fn Page.cut_pieces(edit self, design: Design) -> List<Int> {
   var marks = Map<Int, Int>(), bands = List<Outcome>()
   for pattern in 0..design.patterns.size { bands.append(@cut_pattern(design, pattern, edit marks)) }
   @read_totals("In all:", design, bands)
-  (best, best_found) = if has_new_lines(design) {
+  (best, best_found) = if has_warp_or_bands(design) {
     ("This is the best way to cut.", "This is the best way found. Not every way was tried.")
   } else {
     (
@@ -87,7 +87,7 @@ fn Page.read_heading(edit self, design: Design) {
     expect @read(form).map(measured) == [cut_length, design.hem]
   }
 
-  if has_new_lines(design) {
+  if has_warp_or_bands(design) {
     _ = @read(
       "Begin each new band with its first block. Measure marks from their band's beginning."
     )
@@ -116,7 +116,7 @@ fn Page.cut_pattern(
     bands.push(band)
   }
 
-  expect has_new_lines(design) or bands.size <= 1
+  expect has_warp_or_bands(design) or bands.size <= 1
 
   // Pieces that begin alike go to their strips in rising order.
   repeat = design.patterns[index].blocks.sum(block => block.length)
@@ -136,7 +136,7 @@ fn Page.cut_band(
   edit marks: Map<Int, Int>,
 ) -> Outcome {
   pattern = design.patterns[index]
-  title = if has_new_lines(design) { "{pattern.name}, band {number}" } else { "{pattern.name}" }
+  title = if has_warp_or_bands(design) { "{pattern.name}, band {number}" } else { "{pattern.name}" }
   source = match had {
     some(band) => "_ {design.unit} on hand (line {band.line})"
     none => "weave _ {design.unit}"
