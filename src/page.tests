@@ -298,3 +298,23 @@ fn picture_at(blocks: [Laid], level: Int, is_labeled: Bool, legend: Map<Text, Te
 
 // A label of two letters leaves its texture only at the end, as in `AA+`.
 fn texture_of(picture: Str) -> Text { picture.last_bytes(1).repeat(picture.size) }
+
+// Edits the lines that the offer names, and expects each to be one that she allowed to change.
+pub fn Page.follow_offer(edit self, design: Design) -> Design {
+  var edited = design
+  while @accept("line _ _ in pattern _ from _ to _ {design.unit}") is some(words) {
+    edit pattern = edited.patterns.first_where(each => "{each.name}," == words[2])
+      else panic("the offer names a pattern")
+    edit block = pattern.blocks.first_where(each => "{each.line}:" == words[0])
+      else panic("the offer names one of its lines")
+    expect block.name == words[1] and block.length == measured(words[3])
+
+    // She can only type four decimal places.
+    length = measured(words[4])
+    expect length != block.length and length % 10 == 0
+    expect block.leeway is some(leeway) and leeway.shortest <= length <= leeway.longest
+    block.length = length
+  }
+
+  edited
+}
