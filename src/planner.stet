@@ -15,9 +15,9 @@ fn method_for(design: Design) -> Method {
   if design.has_one_band_each() { :one_band_each } else { :several_bands }
 }
 
-// Plans one cloth, with whatever bands. A beam is slow to find and doesn't depend on those, so each
-// is kept, by its width.
-type Planner { seams: [Seam], effort: Int, beams: Map<Int, Beam> = Map() }
+// Plans one cloth, with whatever bands. Its ties and beams are slow to find and don't depend on
+// those, so they're kept once they've been needed. The beams are kept by their width.
+type Planner { seams: [Seam], effort: Int, ties: Ties? = none, beams: Map<Int, Beam> = Map() }
 
 pub fn choose(design: Design, seams: [Seam], effort: Int) -> Choice {
   var planner = Planner { seams, effort }
@@ -34,9 +34,11 @@ fn Planner.run(edit self, method: Method, design: Design) -> Choice {
       Choice { allotment: allotting.fill(design, chosen.starts), is_best: chosen.is_best }
     }
     :several_bands => {
-      ties = Ties.new(design, seams)
+      ties = @ties.take() else Ties.new(design, seams)
       beam = @beam(design, allotting.beam_width(design, seams, ties))
-      allotting.choose(design, ties, beam, effort)
+      choice = allotting.choose(design, ties, beam, effort)
+      @ties = ties
+      choice
     }
   }
 }
