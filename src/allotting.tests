@@ -1,5 +1,5 @@
 import random
-import ./design { OnHand, Place, Top }
+import ./design { Place, Top }
 import ./model
 import ./plan { Plan }
 import ./planner

@@ -1,7 +1,7 @@
 // Lets the methods that try every combination take on small patterns with ranges of any width, by
 // cutting each range down to the lengths within reach of her own.
 import ./changes { Remedy }
-import ./design { Design, Leeway, Pattern }
+import ./design { Design, Leeway }
 import ./hub
 import ./lengths { Length }
 import ./matching

@@ -1,7 +1,7 @@
 // Types designs as a weaver would, for tests. Like the model, it calls none of the program's
 // functions, not even to write or read a number.
 import random
-import ./design { Alignment, Block, Design, Leeway, Pattern, Place }
+import ./design { Design, Leeway, Place }
 import ./spans { Span }
 
 pub fn typed(ticks: Int) -> Text {
